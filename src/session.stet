@@ -1,0 +1,121 @@
+// What a session's incoming lines reveal about the bot and its server.
+import ./message { Message, Source }
+import ./server { Rules }
+
+pub type Session {
+  pub readonly rules: Rules = Rules {},
+  pub readonly bot: Source? = none,  // None until the server has welcomed the bot.
+  history_batches: Set<Text> = Set(),
+}
+
+// Batches that replay the past, when the bot's nick or host may have been someone else's.
+const history_batch_types: List<Text> = ["chathistory", "draft/chathistory", "znc.in/playback"]
+
+pub fn Session.new() -> Session { Session {} }
+
+pub fn Session.is_bot(self, nick: Str) -> Bool {
+  @bot is some(bot) and @rules.case_mapping.is_same(bot.name, nick)
+}
+
+pub fn Session.is_history(self, line: Message) -> Bool {
+  line.tags.get("batch") is some(batch) and @history_batches.has(batch)
+}
+
+// Takes in the next line, and returns any of the server's tokens that couldn't be understood.
+pub fn Session.learn(edit self, line: Message) -> List<Text> {
+  match line.command {
+    "001" => @start_connection(line.params)
+    "005" => return @learn_rules(line.params)
+    "BATCH" => @track_batch(line)
+    else => if not @is_history(line) { @learn_identity(line) }
+  }
+
+  []
+}
+
+// A log may span several connections, and nothing carries over from one to the next.
+fn Session.start_connection(edit self, params: [Text]) {
+  [nick, ..] = params else return
+  self = Session { bot: Source { name: nick } }
+
+  // Many servers end their welcome with the bot's whole prefix.
+  [_, .., welcome] = params else return
+  mask = Source.parse(welcome.words().last() else return)
+  if @is_bot(mask.name) { @set_address(mask.user, mask.host) }
+}
+
+fn Session.learn_rules(edit self, params: [Text]) -> List<Text> {
+  var ignored = List<Text>()
+  for index, token in params {
+    // The first parameter is the bot's nick, and the last is usually a sentence.
+    if index == 0 or token.has(' ') { continue }
+    @rules.apply(token) catch server.BadValue {} { ignored.push(token) }
+  }
+
+  ignored
+}
+
+fn Session.track_batch(edit self, line: Message) {
+  [marked_id, ..] = line.params else return
+  if marked_id.strip_prefix("-") is some(id) { _ = @history_batches.swap_remove(id) }
+
+  opens_history = line.params.get(1) is some(kind) and history_batch_types.has(kind)
+  if marked_id.strip_prefix("+") is some(id) and (opens_history or @is_history(line)) {
+    @history_batches.add(id)
+  }
+}
+
+fn Session.learn_identity(edit self, line: Message) {
+  var is_from_bot = false
+  if line.source is some(source) and @is_bot(source.name) {
+    is_from_bot = true
+    @set_address(source.user, source.host)
+  }
+
+  match (line.command[..], line.params[..]) {
+    ("NICK", [nick, ..]) if is_from_bot => if edit @bot is some(bot) { bot.name = nick }
+    ("CHGHOST", [user, host, ..]) if is_from_bot => @set_address(user, host)
+    ("396", [_, address, ..]) => match address.cut('@') {
+      (user, some(host)) => @set_address(user, host)
+      (host, none) => @set_address(none, host)
+    }
+    // User mode x hides or shows the host, and not every server says what the new one is.
+    ("MODE", [target, modes, ..]) if @is_bot(target) and modes.has('x') => {
+      if edit @bot is some(bot) { bot.host = none }
+    }
+    else => {}
+  }
+}
+
+// A part that's none stays as it was.
+fn Session.set_address(edit self, user: Str?, host: Str?) {
+  edit bot = @bot else return
+  if user is some(known) { bot.user = known }
+  if host is some(known) { bot.host = known }
+}
+
+// The most bytes that the server may put in front of the bot's lines as it relays them.
+pub fn prefix_size(bot: Source, rules: Rules) -> Int {
+  claim if bot is Source { name, user: some(user), host: some(host) } {
+    result == ":{name}!{user}@{host} ".size
+  }
+
+  // Whatever user name and host the server may have chosen, there's room for them.
+  claim every user: Text {
+    every host: Text {
+      if may_be(user, bot.user, rules.max_user_size + "~".size)
+          and may_be(host, bot.host, rules.max_host_size) {
+        result >= ":{bot.name}!{user}@{host} ".size
+      }
+    }
+  }
+
+  // Not every server counts the ~ before an unverified user name toward its limit.
+  user_size = bot.user?.size else (rules.max_user_size + "~".size)
+  host_size = bot.host?.size else rules.max_host_size
+  ":!@ ".size + bot.name.size + user_size + host_size
+}
+
+spec fn may_be(actual: Str, known: Text?, max_size: Int) -> Bool {
+  if known is some(text) { actual == text } else { actual.size <= max_size }
+}

@@ -1,0 +1,25 @@
+// Describes what was learned from a session, for a person to read.
+import printf
+import ./message { Source }
+import ./server { Command, Rules }
+import ./session
+
+pub fn describe(bot: Source, rules: Rules) -> List<Text> {
+  var lines: List<Text> = [
+    "nick: {bot.name}",
+    "user: {bot.user else "unknown"}",
+    "host: {bot.host else "unknown"}",
+    "prefix: {session.prefix_size(bot, rules)} bytes",
+    "line limit: {rules.line_limit} bytes",
+    "case mapping: {rules.case_mapping.label}",
+  ]
+
+  for command in Command.all {
+    lines.push(match rules.target_limit(command) {
+      :at_most(count) => "{command.word} recipients: {count}"
+      :unlimited => "{command.word} recipients: unlimited"
+    })
+  }
+
+  lines.map(line => printf.replace_control_chars(line))
+}
