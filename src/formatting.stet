@@ -1,0 +1,149 @@
+// IRC's formatting codes, and the style that they leave in effect.
+
+table Toggle    | byte: Ascii {
+  bold          | 0x02
+  monospace     | 0x11
+  reversed      | 0x16
+  italic        | 0x1d
+  strikethrough | 0x1e
+  underline     | 0x1f
+}
+
+const palette_byte: Ascii = 0x03
+const rgb_byte: Ascii = 0x04
+const reset_byte: Ascii = 0x0f
+
+type PaletteIndex = Int where 0 <= it <= 99
+type Rgb = Int where 0 <= it <= 0xff_ffff
+type Color = palette(PaletteIndex) | rgb(Rgb)
+
+// No code can set a background without a foreground.
+data Colors { foreground: Color, background: Color? }
+
+type Effect = toggle(Toggle) | set_colors(Colors) | clear_colors | reset
+
+// The longest code is an RGB byte and RRGGBB,RRGGBB.
+pub const max_code_size = 14
+
+pub type Code { effect: Effect, pub readonly size: Int } where 1 <= size <= max_code_size
+
+// Returns the code that starts at this byte, if one does.
+pub fn code_at(text: [u8], at: Size) -> Code? {
+  byte = try text.get(at)
+  if byte == palette_byte or byte == rgb_byte { return color_code(text, at) }
+  if byte == reset_byte { return Code { effect: :reset, size: 1 } }
+  Code { effect: :toggle(try Toggle.all.first_where(toggle => toggle.byte == byte)), size: 1 }
+}
+
+// A comma is part of the code only if there's a color on each side of it.
+fn color_code(text: [u8], at: Size) -> Code {
+  is_rgb = text[at] == rgb_byte
+  (foreground, foreground_size) = color_at(text, at + 1, is_rgb)
+    else return Code { effect: :clear_colors, size: 1 }
+
+  size = 1 + foreground_size
+  if text.get(at + size) == ',' and color_at(text, at + size + 1, is_rgb) is some((color, more)) {
+    Code { effect: :set_colors(Colors { foreground, background: color }), size: size + 1 + more }
+  } else {
+    Code { effect: :set_colors(Colors { foreground, background: none }), size }
+  }
+}
+
+// Reads six hex digits, or else one or two decimal ones. Returns the color and its size.
+fn color_at(text: [u8], at: Int, is_rgb: Bool) -> (Color, Int)? {
+  if is_rgb {
+    return (:rgb(Rgb(try (try text.slice(at, at + 6)).parse_digits(16))), 6)
+  }
+
+  first = Int(try (try text.get(at)).to_digit(10))
+  if text.get(at + 1)?.to_digit(10) is some(second) {
+    (:palette(first * 10 + Int(second)), 2)
+  } else {
+    (:palette(first), 1)
+  }
+}
+
+// Returns the text without its codes.
+pub fn strip(text: Str) -> Text {
+  var plain = "", from = 0, at = 0
+  while at < text.size {
+    if code_at(text, at) is some(code) {
+      plain.add(text[from..at])
+      at += code.size
+      from = at
+    } else {
+      at += 1
+    }
+  }
+
+  plain + text[from..]
+}
+
+pub type Style { is_on: [Bool; 6] = [false; 6], colors: Colors? = none }
+
+pub fn Style.plain() -> Style { Style {} }
+
+// Applies each of the text's codes.
+pub fn Style.follow(edit self, text: Str) {
+  var at = 0
+  while at < text.size {
+    code = code_at(text, at)
+    if code is some(found) { @apply(found.effect) }
+    at += code?.size else 1
+  }
+}
+
+fn Style.apply(edit self, effect: Effect) {
+  match effect {
+    :toggle(toggle) => @is_on[Int(toggle)] = not @is_on[Int(toggle)]
+    :set_colors(colors) => @colors = Colors {
+      foreground: colors.foreground,
+      background: colors.background else @colors?.background,
+    }
+    :clear_colors => @colors = none
+    :reset => self = Style {}
+  }
+}
+
+// An RGB pair, a palette foreground and all six toggles.
+pub const max_opening_size = 23
+
+// Returns the codes that put this style into effect on a new line, which goes on with `following`.
+pub fn Style.opening(self, following: Str) -> Text {
+  colors = if @colors is some(set) { set.codes() } else { "" }
+  var toggles = ""
+  for toggle in Toggle.all {
+    if @is_on[Int(toggle)] { toggles.push(toggle.byte) }
+  }
+
+  // Straight after a color, the text ",5" would be read as a background. Bold on and off parts
+  // them.
+  if not colors.is_empty() and toggles.is_empty() and following.starts_with(",") {
+    toggles = "\u{2}\u{2}"
+  }
+
+  colors + toggles
+}
+
+fn Colors.codes(self) -> Text {
+  foreground = "{Char(@foreground.code_byte())}{@foreground.digits()}"
+  background = @background else return foreground
+  if background.code_byte() == @foreground.code_byte() {
+    return "{foreground},{background.digits()}"
+  }
+
+  // One code can't mix the two kinds, so the first sets the background and the second keeps it.
+  "{Char(background.code_byte())}{background.digits()},{background.digits()}{foreground}"
+}
+
+fn Color.code_byte(self) -> Ascii {
+  if self is :palette(_) { palette_byte } else { rgb_byte }
+}
+
+// Always at full width, so that a digit in the text can't join the code.
+fn Color.digits(self) -> Text {
+  match self {
+    :palette(index) => index.zero_pad(2)
+    :rgb(value) => value.hex(6)
+  }
+}
