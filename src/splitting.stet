@@ -1,0 +1,80 @@
+// Splits a message into parts that each fit on a line.
+import unicode
+import ./formatting { Style }
+
+// With this much room, any message can be split: an opening, then a code or a character.
+pub const ample_room = formatting.max_opening_size + formatting.max_code_size + 3
+
+pub data NoRoom {}
+
+// A stretch of the message, and the codes that reopen the formatting that it had there.
+data Piece { opening: Text, body: Text }
+
+// Whether a server or a client could take this byte for the edge of a command. The last of these
+// marks a CTCP request, such as DCC SEND.
+pub fn is_framing(byte: u8) -> Bool { byte is '\r' | '\n' | 0x00 | 0x01 }
+
+// Returns the text of each line, and leaves out those with only spaces and codes.
+pub fn split(message: Str, room: Int) -> List<Text> {
+  var parts = List<Text>(), style = Style.plain()
+  for paragraph in paragraphs(message) {
+    for piece in split_paragraph(paragraph, room, edit style) {
+      if has_content(piece.body) { parts.push(piece.opening + piece.body) }
+    }
+  }
+
+  parts
+}
+
+fn has_content(text: Str) -> Bool { formatting.strip(text).bytes.any(byte => byte != ' ') }
+
+// Dropping a byte could join its neighbors into a formatting code, so each leaves a mark.
+fn paragraphs(message: Str) -> List<Text> {
+  message.split_in(ascii_set("\r\n"))
+    .map(paragraph => paragraph.replace("\u{0}", "\u{fffd}").replace("\u{1}", "\u{fffd}"))
+}
+
+fn split_paragraph(paragraph: Str, room: Int, edit style: Style) -> List<Piece> {
+  var pieces = List<Piece>(), rest = paragraph
+  while not rest.is_empty() {
+    opening = style.opening(rest)
+    if opening.size >= room { fail NoRoom {} }
+    size = body_size(rest, room - opening.size) else fail NoRoom {}
+    body = rest[..size]
+    style.follow(body)
+    pieces.push(Piece { opening, body })
+    rest = rest[size..]
+  }
+
+  pieces
+}
+
+// Chooses where to cut: after a word if it can, else between graphemes, else between characters.
+fn body_size(text: Str, room: Int) -> Int? {
+  if text.size <= room { return text.size }
+
+  fitting = text.first_bytes(room)
+  if fitting.find_last(' ') is some(space) and starts_with_short_word(text[space + 1..], room) {
+    return space + 1
+  }
+
+  cut_outside_code(text, unicode.grapheme_start(text, fitting.size))
+    else cut_outside_code(text, fitting.size)
+}
+
+// A word that's longer than a line has to be cut anyway, so it may as well fill this one.
+fn starts_with_short_word(text: Str, room: Int) -> Bool {
+  text.size <= room or text.bytes[..=room].has(' ')
+}
+
+// Moves a cut that's inside a formatting code to just before it. Returns none if that leaves
+// nothing before the cut.
+fn cut_outside_code(text: Str, cut: Int) -> Int? {
+  for start in max(cut - formatting.max_code_size, 0)..cut {
+    if formatting.code_at(text, start) is some(code) and start + code.size > cut {
+      return if start > 0 { start } else { none }
+    }
+  }
+
+  if cut > 0 { cut } else { none }
+}

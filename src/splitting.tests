@@ -1,0 +1,63 @@
+import ./client { Atom }
+
+test "a short message is left alone" {
+  expect split("  hello \u{2}there ", 15) == ["  hello \u{2}there "]
+}
+
+test "lines break after words" {
+  expect split("one two three four", 9) == ["one two ", "three ", "four"]
+  expect split("see https://example.org now", 20) == ["see ", "https://example.org ", "now"]
+}
+
+test "a word that no line can hold fills the one that it starts on" {
+  expect split("a bcdefghijkl", 5) == ["a bcd", "efghi", "jkl"]
+}
+
+test "characters stay whole, and so do graphemes if they fit" {
+  expect split("ééé", 5) == ["éé", "é"]
+  expect split("abe\u{301}c", 4) == ["ab", "e\u{301}c"]
+  expect split("🇫🇷🇩🇪", 12) == ["🇫🇷", "🇩🇪"]
+  expect split("e\u{301}\u{302}\u{303}", 4) == ["e\u{301}", "\u{302}\u{303}"]
+}
+
+test "a code stays whole" {
+  expect split("abcde\u{3}04,12f", 8) == ["abcde", "\u{3}04,12f"]
+}
+
+test "formatting carries across splits and line breaks" {
+  expect split("\u{2}one two\u{2} six\nten", 6) == ["\u{2}one ", "\u{2}two\u{2} ", "six", "ten"]
+  expect split("\u{3}4a\n1\n,2", 9) == ["\u{3}4a", "\u{3}041", "\u{3}04\u{2}\u{2},2"]
+}
+
+test "nothing that could frame a command gets through" {
+  expect split("hi\r\nQUIT\rJOIN #x\nOPER", 50) == ["hi", "QUIT", "JOIN #x", "OPER"]
+  expect split("\u{1}DCC SEND\u{1}\u{0}", 50) == ["\u{fffd}DCC SEND\u{fffd}\u{fffd}"]
+}
+
+test "lines that would show nothing are left out, but their codes count" {
+  expect split("a\n\n  \n\u{2}\nb", 9) == ["a", "\u{2}b"]
+  expect split("abcd\u{f}", 4) == ["abcd"]
+}
+
+test "a joiner that lands on a line by itself is kept" {
+  expect split("👩‍💻", 4) == ["👩", "\u{200d}", "💻"]
+}
+
+test "too little room is refused" {
+  expect split("a", each(0, -1, Int.min_value())) fails NoRoom {}
+  expect split("😀", 3) fails NoRoom {}
+  expect split("\u{3}4,5ab", 5) fails NoRoom {}
+}
+
+type Room = Int where 1 <= it <= 80
+
+test "a client shows the parts as it would have shown the whole" (atoms: List<Atom>, room: Room) {
+  message = client.message_of(atoms)
+  parts = split(message, room) catch NoRoom {} {
+    expect room < ample_room
+    return
+  }
+
+  expect parts.all(part => part.size <= room)
+  expect parts.flat_map(part => client.shown(part)) == client.shown(message)
+}
