@@ -1,0 +1,63 @@
+// Checks recipients' names, drops repeats, and groups what's left onto lines.
+import ./names { CaseMapping, Key }
+import ./server { TargetLimit }
+
+// A space, a comma or a leading colon would change where a line's parameters begin and end.
+pub fn is_valid(name: Str) -> Bool {
+  not name.is_empty() and name[0] != ':' and name.bytes.all(byte => byte > ' ' and byte != ',')
+}
+
+// Keeps the first spelling of each name.
+pub fn without_repeats(given: [Text], mapping: CaseMapping) -> List<Text> {
+  var kept = List<Text>(), seen = Set<Key>()
+  for name in given {
+    key = mapping.key(name)
+    if not seen.has(key) {
+      seen.add(key)
+      kept.push(name)
+    }
+  }
+
+  kept
+}
+
+// Fills each group in turn. Joined by commas, a group of several takes at most `max_size` bytes.
+pub fn group(recipients: [Text], limit: TargetLimit, max_size: Int) -> List<List<Text>> {
+  var groups = List<List<Text>>(), from = 0
+  while from < recipients.size {
+    count = first_group_count(recipients[from..], limit, max_size)
+    groups.push(copy recipients[from..from + count])
+    from += count
+  }
+
+  groups
+}
+
+fn first_group_count(recipients: [Text], limit: TargetLimit, max_size: Int) -> Int {
+  require not recipients.is_empty()
+
+  var count = 1, size: Int = recipients[0].size
+  while count < recipients.size and limit.allows(count + 1) {
+    size += ",".size + recipients[count].size
+    if size > max_size { break }
+    count += 1
+  }
+
+  count
+}
+
+expect ["ann", "#room", "@#room", "#né", "#a:b", "ann@irc.example"].all(name => is_valid(name))
+expect not ["", ":ann", "a b", "a,b", "a\r\nQUIT", "a\u{0}", "a\u{1}"].any(name => is_valid(name))
+
+test "repeats go by the server's rule" {
+  given: List<Text> = ["Ann[", "#room", `ann{`, "#ROOM", "ann["]
+  expect without_repeats(given, :rfc1459) == ["Ann[", "#room"]
+  expect without_repeats(given, :ascii) == ["Ann[", "#room", `ann{`]
+}
+
+test "a group is limited by its count and by its size" {
+  given: List<Text> = ["a", "b", "c", "longest", "d"]
+  expect group(given, :at_most(2), 99) == [["a", "b"], ["c", "longest"], ["d"]]
+  expect group(given, :unlimited, 5) == [["a", "b", "c"], ["longest"], ["d"]]
+  expect group(given, :unlimited, 4) == [["a", "b"], ["c"], ["longest"], ["d"]]
+}
