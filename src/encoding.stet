@@ -1,0 +1,76 @@
+// Turns an announcement into the lines that the bot sends.
+import json { Json }
+import ./message { Source }
+import ./recipients
+import ./server { Command, Rules }
+import ./session
+import ./splitting
+
+// An action is a CTCP request, and each of its lines has to be a whole one.
+pub table Kind | command: Command | before_text: Str | after_text: Str {
+  privmsg      | :privmsg         | ""               | ""
+  notice       | :notice          | ""               | ""
+  action       | :privmsg         | "\u{1}ACTION "   | "\u{1}"
+}
+
+pub data Announcement { to: List<Text>, text: Text, kind: Kind = :privmsg }
+
+pub Announcement is Json
+
+pub type Refusal = no_recipients | bad_recipient(Text) | no_text | no_room(List<Text>)
+
+pub fn Refusal.reason(self) -> Text {
+  match self {
+    :no_recipients => "there are no recipients"
+    :bad_recipient(name) => "{json.quote(name)} can't be a recipient's name"
+    :no_text => "there's no text to show"
+    :no_room(group) => "a line to {group.join(",")} has no room for the text"
+  }
+}
+
+pub type Line { kind: Kind, to: List<Text>, text: Text }
+
+// The line as it's sent.
+pub fn Line.wire(self) -> Text {
+  "{@kind.command.word} {@to.join(",")} :{@kind.before_text}{@text}{@kind.after_text}\r\n"
+}
+
+// Returns all of the announcement's lines, or refuses it whole.
+pub fn encode(announcement: Announcement, bot: Source, rules: Rules) -> List<Line> {
+  Announcement { to, text, kind } = announcement
+  if to.is_empty() { fail Refusal.no_recipients }
+  if to.first_where(name => not recipients.is_valid(name)) is some(name) {
+    fail Refusal.bad_recipient(name)
+  }
+
+  budget = rules.line_limit - session.prefix_size(bot, rules)
+  shared_room = room_left(budget, kind, [])
+  groups = recipients.group(
+    recipients.without_repeats(to, rules.case_mapping),
+    rules.target_limit(kind.command),
+    shared_room - room_kept_for_text(text, shared_room),
+  )
+
+  var lines = List<Line>()
+  for group in groups { lines.append(lines_to(group, kind, text, budget)) }
+  lines
+}
+
+// Each recipient in a group takes room from the text. Giving the text half of a line keeps the
+// total number of lines lowest, unless it needs less.
+fn room_kept_for_text(text: Str, shared_room: Int) -> Int {
+  max(min(text.size, shared_room / 2), splitting.ample_room)
+}
+
+fn room_left(budget: Int, kind: Kind, group: [Text]) -> Int {
+  budget - Line { kind, to: copy group, text: "" }.wire().size
+}
+
+fn lines_to(group: [Text], kind: Kind, text: Str, budget: Int) -> List<Line> {
+  parts = splitting.split(text, room_left(budget, kind, group)) catch splitting.NoRoom {} {
+    fail Refusal.no_room(copy group)
+  }
+
+  if parts.is_empty() { fail Refusal.no_text }
+  parts.map(part => Line { kind, to: copy group, text: part })
+}

@@ -1,0 +1,90 @@
+import ./client { Atom }
+
+const prefix = ":bot!~b@example.org "
+
+fn sent(announcement: Announcement, rules: Rules = Rules {}) -> List<Text> {
+  encode(announcement, Source.parse(prefix[1..].trim()), rules).map(line => line.wire())
+}
+
+test "each kind of announcement" {
+  hello = Announcement { to: ["#a"], text: ":hi" }
+  expect sent(hello) == ["PRIVMSG #a ::hi\r\n"]
+  expect sent(Announcement { ..hello, kind: :notice }) == ["NOTICE #a ::hi\r\n"]
+  expect sent(Announcement { ..hello, text: "a\nb", kind: :action })
+    == ["PRIVMSG #a :\u{1}ACTION a\u{1}\r\n", "PRIVMSG #a :\u{1}ACTION b\u{1}\r\n"]
+}
+
+test "a line is filled to the last byte, and no further" {
+  expect sent(Announcement { to: ["#a"], text: "x".repeat(478) }).map(line => (prefix + line).size)
+    == [512]
+  expect sent(Announcement { to: ["#a"], text: "x".repeat(479) })[1] == "PRIVMSG #a :x\r\n"
+}
+
+test "recipients share a line only where the server allows it" {
+  hello = Announcement { to: ["#a", "b", "#A", "c"], text: "hi" }
+  expect sent(hello) == ["PRIVMSG #a :hi\r\n", "PRIVMSG b :hi\r\n", "PRIVMSG c :hi\r\n"]
+  expect sent(hello, Rules { targets_of_any_command: :at_most(2) })
+    == ["PRIVMSG #a,b :hi\r\n", "PRIVMSG c :hi\r\n"]
+}
+
+test "a long list of recipients doesn't squeeze out the text" {
+  to = List.filled_by(100, number => "#room{number.zero_pad(4)}")
+  rules = Rules { targets_of_any_command: :unlimited }
+  expect sent(Announcement { to, text: "hi" }, rules).size == 3
+  expect sent(Announcement { to, text: "x".repeat(2400) }, rules).size == 46
+}
+
+test "what can't be sent is refused" {
+  expect sent(Announcement { to: [], text: "hi" }) fails :no_recipients
+  expect sent(Announcement { to: ["#a", "b :x\r\nQUIT"], text: "hi" }) fails :bad_recipient(_)
+  expect sent(Announcement { to: ["#a"], text: each("", " \n", "\u{2}") }) fails :no_text
+  expect sent(Announcement { to: ["#a", "b".repeat(480)], text: "hi" }) fails :no_room(_)
+  expect sent(Announcement { to: ["#a"], text: "hi" }, Rules { line_limit: 1 }) fails :no_room(_)
+}
+
+// Spellings with the same `person` are one recipient to an rfc1459 server.
+table Name   | spelling: Str                 | person: Int {
+  ann        | "ann["                        | 0
+  ann_upper  | "ANN["                        | 0
+  ann_brace  | `Ann{`                        | 0
+  room       | "#café"                       | 1
+  room_upper | "#CAFé"                       | 1
+  other_room | "#cafÉ"                       | 2
+  long       | "#a-channel-with-a-long-name" | 3
+}
+
+type LineLimit = Int where 110 <= it <= 220
+type MaxTargets = Int where 1 <= it <= 4
+
+test "through a model server, each recipient sees the whole message once" (
+  first: Name,
+  others: List<Name>,
+  atoms: List<Atom>,
+  kind: Kind,
+  line_limit: LineLimit,
+  max_targets: MaxTargets,
+) {
+  given = others + [first]
+  text = client.message_of(atoms) + "!"
+  rules = Rules { line_limit, targets_of_any_command: :at_most(max_targets) }
+  var screens = List.filled(4, client.shown(""))
+  for line in sent(Announcement { to: given.map(name => name.spelling), text, kind }, rules) {
+    expect (prefix + line).size <= line_limit
+    [command, list, trailing] = line.split_n(' ', 3) else panic("too few parameters")
+    expect command == if kind is :notice { "NOTICE" } else { "PRIVMSG" }
+    expect list.split(',').count() <= max_targets
+
+    (start, end) = if kind is :action { (":\u{1}ACTION ", "\u{1}\r\n") } else { (":", "\r\n") }
+    body = trailing.strip_prefix(start)?.strip_suffix(end) else panic("badly framed")
+    expect body.find_in(ascii_set("\r\n\u{0}\u{1}")) is none
+    for target in list.split(',') {
+      name = Name.all.first_where(known => known.spelling == target) else panic("a stranger")
+      screens[name.person].append(client.shown(body))
+    }
+  }
+
+  for person, screen in screens {
+    is_addressed = given.any(name => name.person == person)
+    expect screen == client.shown(if is_addressed { text } else { "" })
+  }
+}
