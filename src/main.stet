@@ -1,7 +1,9 @@
 // The command line, and all of the program's input and output.
 import cli
 import io
+import json
 import system
+import ./encoding { Announcement }
 import ./message { Source }
 import ./server { Rules }
 import ./session { Session }
@@ -11,10 +13,14 @@ import ./status
 data Options { command: Command }
 
 type Command =
-  | status(session: cli.FileOrDash)  // show what a session says about the bot and the server
+  // print IRC lines for a queue of announcements, each a line of JSON
+  | encode(session: cli.FileOrDash, queue: cli.FileOrDash?)
+  // show what a session says about the bot and the server
+  | status(session: cli.FileOrDash)
 
 Options is cli.Cli { command as "COMMAND" }
 
+const some_skipped: u8 = 1
 const cannot_run: u8 = 2
 
 data NoWelcome {}
@@ -48,6 +54,32 @@ fn read_session(file: cli.FileOrDash) -> (Source, Rules) {
   (learned.bot else fail NoWelcome {}, learned.rules)
 }
 
+fn encode_queue(session_file: cli.FileOrDash, queue: cli.FileOrDash?) -> u8 {
+  queue_path = queue?.path()
+  if session_file.path() is none and queue_path is none {
+    return cli.report(cli.invalid("linebudget", "only one input can be standard input"))
+  }
+
+  (bot, rules) = read_session(session_file)
+  var exit_code: u8 = 0
+  each_line(queue_path, (line_number, entry) => {
+    lines = encoding.encode(json.decode_strict<Announcement>(entry), bot, rules) catch e {
+      reason = match e {
+        // To the JSON reader, every entry is on line 1.
+        json.Error(error) => "{error}".replace_first("line 1: ", "")
+        encoding.Refusal(refusal) => refusal.reason()
+      }
+
+      exit_code = some_skipped
+      return warn(queue?.text() else "-", line_number, "not sent: {reason}")
+    }
+
+    io.with_stdout(add => for line in lines { add(line.wire()) })
+  })
+
+  exit_code
+}
+
 fn show_status(session_file: cli.FileOrDash) -> u8 {
   (bot, rules) = read_session(session_file)
   for line in status.describe(bot, rules) { Console.print(line) }
@@ -56,6 +88,7 @@ fn show_status(session_file: cli.FileOrDash) -> u8 {
 
 fn run(command: Command) -> u8 {
   match command {
+    :encode(session_file, queue) => encode_queue(session_file, queue)
     :status(session_file) => show_status(session_file)
   }
 }

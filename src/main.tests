@@ -50,3 +50,43 @@ test "a session has to exist and have a welcome" with scenarios {
     }
   })
 }
+
+test "encode follows the session's nick and limits" with scenarios {
+  text = "\\u0002The quick brown fox jumps over the lazy dog, then naps in the sun"
+  queue = `{"to": ["#a", "#A", "ann", "bob"], "text": "` + text + `"}`
+  expected = "PRIVMSG #a,ann :\u{2}The quick brown fox jumps over the lazy dog, then naps in \r\n"
+    + "PRIVMSG #a,ann :\u{2}the sun\r\n"
+    + "PRIVMSG bob :\u{2}The quick brown fox jumps over the lazy dog, then naps in \r\n"
+    + "PRIVMSG bob :\u{2}the sun\r\n"
+
+  with_tool(() => {
+    expect run_command("encode session", input: queue) == CommandResult { stdout: expected }
+  })
+}
+
+test "a refused announcement sends nothing, and the others go out" with scenarios {
+  queue = [
+    `{"to": ["#a", "b\r\nQUIT"], "text": "one"}`,
+    "",
+    `{"to": ["#a"], "text": "two", "knid": "notice"}`,
+    `{"to": ["#a"]`,
+    `{"to": ["#a"], "text": "three", "kind": "notice"}`,
+  ].join("\n")
+
+  with_tool(() => {
+    result = run_command("encode session -", input: queue)
+    expect result.exit_code == 1 and result.stdout == "NOTICE #a :three\r\n"
+    expect result.stderr.lines() == [
+      `linebudget: -:1: not sent: "b\r\nQUIT" can't be a recipient's name`,
+      "linebudget: -:3: not sent: knid isn't allowed here. Did you mean kind?",
+      "linebudget: -:4: not sent: must be JSON, but ends too soon",
+    ]
+  })
+}
+
+test "the session and the queue can't both be standard input" with scenarios {
+  with_tool(() => {
+    result = run_command(each("encode -", "encode - -"), input: session_log)
+    expect result.exit_code == 2 and result.stderr.contains("only one input can be standard input")
+  })
+}
