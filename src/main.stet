@@ -8,20 +8,29 @@ import ./message { Source }
 import ./server { Rules }
 import ./session { Session }
 import ./status
+import ./transcript { Transcript }
 
-// Encodes long messages into IRC lines that survive relaying.
+// Encodes long messages into IRC lines that survive relaying, and decodes logs of such lines.
 data Options { command: Command }
 
 type Command =
   // print IRC lines for a queue of announcements, each a line of JSON
   | encode(session: cli.FileOrDash, queue: cli.FileOrDash?)
+  // print IRC lines as readable conversations
+  | decode(log: cli.FileOrDash?, DecodeOptions)
   // show what a session says about the bot and the server
   | status(session: cli.FileOrDash)
+
+data DecodeOptions {
+  tags: Bool,  // show each line's tags, as JSON
+}
 
 Options is cli.Cli { command as "COMMAND" }
 
 const some_skipped: u8 = 1
 const cannot_run: u8 = 2
+
+const not_a_message = "ignored a line that isn't an IRC message"
 
 data NoWelcome {}
 
@@ -43,7 +52,7 @@ fn read_session(file: cli.FileOrDash) -> (Source, Rules) {
   var learned = Session.new()
   each_line(file.path(), (line_number, line) => {
     parsed = message.parse(line) catch message.NotAMessage {} {
-      return warn(file.text(), line_number, "ignored a line that isn't an IRC message")
+      return warn(file.text(), line_number, not_a_message)
     }
 
     for token in learned.learn(parsed) {
@@ -80,6 +89,19 @@ fn encode_queue(session_file: cli.FileOrDash, queue: cli.FileOrDash?) -> u8 {
   exit_code
 }
 
+fn decode_log(log: cli.FileOrDash?, options: DecodeOptions) -> u8 {
+  var conversations = Transcript.new(options.tags), exit_code: u8 = 0
+  each_line(log?.path(), (line_number, line) => {
+    conversations.add(message.parse(line)) catch _ {
+      exit_code = some_skipped
+      warn(log?.text() else "-", line_number, not_a_message)
+    }
+  })
+
+  for line in conversations.finish() { Console.print(line) }
+  exit_code
+}
+
 fn show_status(session_file: cli.FileOrDash) -> u8 {
   (bot, rules) = read_session(session_file)
   for line in status.describe(bot, rules) { Console.print(line) }
@@ -89,6 +111,7 @@ fn show_status(session_file: cli.FileOrDash) -> u8 {
 fn run(command: Command) -> u8 {
   match command {
     :encode(session_file, queue) => encode_queue(session_file, queue)
+    :decode(log, options) => decode_log(log, options)
     :status(session_file) => show_status(session_file)
   }
 }

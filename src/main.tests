@@ -90,3 +90,26 @@ test "the session and the queue can't both be standard input" with scenarios {
     expect result.exit_code == 2 and result.stderr.contains("only one input can be standard input")
   })
 }
+
+test "decode reports a broken line, and shows the rest" with scenarios {
+  log = "@id=a\\sb :ann!a@h PRIVMSG #a :hi\r\n:ann!a@h PRIVMSG #a\r\n"
+  with_tool(() => {
+    expect run_command("decode", input: log) == CommandResult {
+      exit_code: 1,
+      stdout: "== #a ==\n<ann> hi\n",
+      stderr: "linebudget: -:2: ignored a line that isn't an IRC message\n",
+    }
+
+    expect run_command("decode --tags -", input: log).stdout.contains(`<ann> hi  {"id":"a b"}`)
+    expect run_command("decode session") == CommandResult {}
+  })
+}
+
+test "decode reads what encode writes" with scenarios {
+  queue = `{"to": ["#a", "ann"], "text": "\u0002waves", "kind": "action"}`
+  with_tool(() => {
+    lines = run_command("encode session", input: queue).stdout
+    expect run_command("decode", input: session_log + "\n" + lines)
+      == CommandResult { stdout: "== #a ==\n* herald waves\n\n== ann ==\n* herald waves\n" }
+  })
+}

@@ -74,6 +74,18 @@ pub fn Rules.target_limit(self, command: Command) -> TargetLimit {
   limits.get(command.word) else :at_most(1)
 }
 
+// Returns the channel that a target such as #room or @#room reaches, or none for a user.
+pub fn Rules.channel_of(self, target: Str) -> Str? {
+  var unmarked = target
+  is_marked = unmarked.next_char() is some(mark) and @status_marks.contains("{mark}")
+  if is_marked and @is_channel(unmarked) { return unmarked }
+  if @is_channel(target) { target } else { none }
+}
+
+fn Rules.is_channel(self, name: Str) -> Bool {
+  not name.is_empty() and @channel_types.contains(name.first_chars(1))
+}
+
 fn parse_positive(digits: Str) -> Positive {
   number = digits.parse_digits(10) else fail BadValue {}
   Positive.of(number) else fail BadValue {}

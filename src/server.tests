@@ -47,3 +47,10 @@ test "a value that makes no sense is refused" {
 
   expect rules_from(token) fails BadValue {}
 }
+
+test "a target's channel" {
+  rules = rules_from("CHANTYPES=#& STATUSMSG=&@")
+  expect rules.channel_of(each("#room", "@#room", "&#room")) == "#room"
+  expect rules.channel_of("&local") == "&local"
+  expect rules.channel_of(each("", "@", "ann", "+room", "é#")) is none
+}

@@ -1,0 +1,99 @@
+// Sorts IRC messages into conversations that a person can read.
+import json
+import printf
+import time
+import ./formatting
+import ./message { Message }
+import ./names { Key }
+import ./session { Session }
+
+data Conversation { title: Text, entries: List<Text> = [] }
+
+pub type Transcript {
+  shows_tags: Bool,
+  session: Session = Session.new(),
+  conversations: Map<Key, Conversation> = Map(),
+}
+
+// The line lacks a parameter that its command needs.
+pub data Incomplete {}
+
+pub fn Transcript.new(shows_tags: Bool) -> Transcript { Transcript { shows_tags } }
+
+pub fn Transcript.add(edit self, line: Message) {
+  _ = @session.learn(line)  // Most of the server's limits don't matter to a reader.
+  if line.command is "PRIVMSG" | "NOTICE" { @add_speech(line) }
+}
+
+// The conversations in the order that they began, a line at a time.
+pub fn Transcript.finish(take self) -> List<Text> {
+  var lines = List<Text>()
+  for _, conversation in @conversations {
+    if not lines.is_empty() { lines.push("") }
+    lines.push("== {conversation.title} ==")
+    lines.extend(conversation.entries)
+  }
+
+  lines.map(line => printf.replace_control_chars(line))
+}
+
+fn Transcript.add_speech(edit self, line: Message) {
+  [targets, text, ..] = line.params else fail Incomplete {}
+  speaker = @speaker(line)
+  for target in targets.split(',') {
+    channel = @session.rules.channel_of(target)
+    is_for_some_members = channel is some(name) and name != target
+    label = if is_for_some_members { "{speaker} to {target}" } else { speaker }
+    title = if channel is some(name) { name } else { @private_title(line, target) }
+    @record(title, line, describe_speech(line.command, label, text))
+  }
+}
+
+// A line with no source is the bot's own, as the encoder writes it, unless it's a server's
+// greeting.
+fn Transcript.speaker(self, line: Message) -> Text {
+  if line.source is some(source) { return source.name }
+  if is_before_registration(line) { "server" } else { @session.bot?.name else "me" }
+}
+
+fn is_before_registration(line: Message) -> Bool {
+  line.command == "NOTICE" and line.params.first() is some("*" | "AUTH")
+}
+
+// A private conversation is named for the other party, or for both if neither is known as the bot.
+fn Transcript.private_title(self, line: Message, target: Str) -> Text {
+  speaker = @speaker(line)
+  if is_before_registration(line) or @session.is_bot(target) { return speaker }
+  if line.source is none or @session.is_bot(speaker) { return target }
+  if @key(speaker) <= @key(target) { "{speaker} and {target}" } else { "{target} and {speaker}" }
+}
+
+fn Transcript.key(self, name: Str) -> Key { @session.rules.case_mapping.key(name) }
+
+fn Transcript.record(edit self, title: Str, line: Message, description: Str) {
+  entry = timestamp(line) + description + if @shows_tags { describe_tags(line) } else { "" }
+  @conversations.get_or_insert(@key(title), Conversation { title }).entries.push(entry)
+}
+
+fn describe_speech(command: Str, speaker: Str, text: Str) -> Text {
+  is_notice = command == "NOTICE"
+  request = text.strip_prefix("\u{1}")?.trim_suffix("\u{1}") else {
+    return if is_notice { "-{speaker}- {readable(text)}" } else { "<{speaker}> {readable(text)}" }
+  }
+
+  (verb, rest) = request.cut(' ')
+  if verb == "ACTION" and not is_notice { return "* {speaker} {readable(rest else "")}" }
+  "-- {speaker} sent CTCP {if is_notice { "reply " } else { "" }}{readable(request)}"
+}
+
+fn readable(text: Str) -> Text { formatting.strip(text).replace("\t", " ") }
+
+// In UTC, or nothing if the line has no valid time tag.
+fn timestamp(line: Message) -> Text {
+  moment = time.parse(line.tags.get("time") else return "") else return ""
+  "[{time.date(moment)} {"{time.time_of_day(moment)}".cut('.').0}] "
+}
+
+fn describe_tags(line: Message) -> Text {
+  if line.tags.is_empty() { "" } else { "  {json.encode(line.tags)}" }
+}
