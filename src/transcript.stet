@@ -13,6 +13,8 @@ pub type Transcript {
   shows_tags: Bool,
   session: Session = Session.new(),
   conversations: Map<Key, Conversation> = Map(),
+  // The conversations that each nick was last seen in. A QUIT or a NICK doesn't name any.
+  whereabouts: Map<Key, Set<Key>> = Map(),
 }
 
 // The line lacks a parameter that its command needs.
@@ -22,7 +24,12 @@ pub fn Transcript.new(shows_tags: Bool) -> Transcript { Transcript { shows_tags 
 
 pub fn Transcript.add(edit self, line: Message) {
   _ = @session.learn(line)  // Most of the server's limits don't matter to a reader.
-  if line.command is "PRIVMSG" | "NOTICE" { @add_speech(line) }
+  match line.command {
+    "PRIVMSG" | "NOTICE" => @add_speech(line)
+    "JOIN" | "PART" | "KICK" | "TOPIC" => @add_channel_event(line)
+    "NICK" | "QUIT" => @add_user_event(line)
+    else => {}
+  }
 }
 
 // The conversations in the order that they began, a line at a time.
@@ -49,6 +56,43 @@ fn Transcript.add_speech(edit self, line: Message) {
   }
 }
 
+fn Transcript.add_channel_event(edit self, line: Message) {
+  [channel, ..] = line.params else fail Incomplete {}
+  actor = @speaker(line)
+  (event, leaver): (Text, Text?) = match (line.command[..], line.params[1..]) {
+    ("JOIN", _) => ("joined", none)
+    ("PART", rest) => ("left{reason(rest)}", actor)
+    ("KICK", [nick, ..]) => ("kicked {nick}{reason(line.params[2..])}", nick)
+    ("TOPIC", ["", ..]) => ("cleared the topic", none)
+    ("TOPIC", [topic, ..]) => ("set the topic: {readable(topic)}", none)
+    else => fail Incomplete {}
+  }
+
+  @record(channel, line, "-- {actor} {event}")
+  if leaver is some(nick) { @note_absence(nick, channel) }
+}
+
+fn Transcript.add_user_event(edit self, line: Message) {
+  actor = @speaker(line)
+  var new_nick: Text? = none
+  if line.command == "NICK" { new_nick = line.params.first() else fail Incomplete {} }
+  event = if new_nick is some(nick) { "is now {nick}" } else { "quit{reason(line.params)}" }
+
+  places = @whereabouts.swap_remove(@key(actor)) else return
+  entry = @entry(line, "-- {actor} {event}")
+  for place in places { @conversations[place].entries.push(entry) }
+  if new_nick is some(nick) { @whereabouts[@key(nick)] = places }
+}
+
+fn Transcript.note_absence(edit self, nick: Str, title: Str) {
+  place = @key(title)
+  if edit @whereabouts.get(@key(nick)) is some(places) { _ = places.swap_remove(place) }
+}
+
+fn reason(params: [Text]) -> Text {
+  if params is [text, ..] and not text.is_empty() { " ({readable(text)})" } else { "" }
+}
+
 // A line with no source is the bot's own, as the encoder writes it, unless it's a server's
 // greeting.
 fn Transcript.speaker(self, line: Message) -> Text {
@@ -71,8 +115,14 @@ fn Transcript.private_title(self, line: Message, target: Str) -> Text {
 fn Transcript.key(self, name: Str) -> Key { @session.rules.case_mapping.key(name) }
 
 fn Transcript.record(edit self, title: Str, line: Message, description: Str) {
-  entry = timestamp(line) + description + if @shows_tags { describe_tags(line) } else { "" }
-  @conversations.get_or_insert(@key(title), Conversation { title }).entries.push(entry)
+  place = @key(title)
+  entry = @entry(line, description)
+  @conversations.get_or_insert(place, Conversation { title }).entries.push(entry)
+  @whereabouts.get_or_insert(@key(@speaker(line)), Set()).add(place)
+}
+
+fn Transcript.entry(self, line: Message, description: Str) -> Text {
+  timestamp(line) + description + if @shows_tags { describe_tags(line) } else { "" }
 }
 
 fn describe_speech(command: Str, speaker: Str, text: Str) -> Text {

@@ -63,3 +63,46 @@ test "nothing from the log can control the terminal" {
   expect lines
     == ["== #\u{fffd} ==", "<a\u{fffd}nn> \u{fffd}[2J\u{fffd}x\u{fffd}  \{\"a\":\"\\n\u{fffd}\"}"]
 }
+
+test "what happens in a channel" {
+  expect decoded([
+    ":ann!a@h JOIN #a account :Ann Example",
+    ":ann!a@h TOPIC #a :\u{2}News",
+    ":ann!a@h TOPIC #a :",
+    ":ann!a@h KICK #a bob :spam",
+    ":ann!a@h PART #a",
+  ])[1..]
+    == [
+      "-- ann joined",
+      "-- ann set the topic: News",
+      "-- ann cleared the topic",
+      "-- ann kicked bob (spam)",
+      "-- ann left",
+    ]
+}
+
+test "a nick change or a quit shows where that person still is" {
+  expect decoded([
+    ":ann JOIN #a",
+    ":ann JOIN #b",
+    ":bob KICK #b ANN",
+    ":ann NICK anna",
+    ":anna QUIT :bye",
+    ":stranger QUIT",
+  ])
+    == [
+      "== #a ==",
+      "-- ann joined",
+      "-- ann is now anna",
+      "-- anna quit (bye)",
+      "",
+      "== #b ==",
+      "-- ann joined",
+      "-- bob kicked ANN",
+    ]
+}
+
+test "a line that lacks a parameter is refused" {
+  line = each("PRIVMSG #a", "NOTICE", "JOIN", "KICK #a", "TOPIC #a", "NICK")
+  expect decoded([":ann {line}"]) fails Incomplete {}
+}
