@@ -4,6 +4,7 @@ import printf
 import time
 import ./formatting
 import ./message { Message }
+import ./multiline { Joiner }
 import ./names { Key }
 import ./session { Session }
 
@@ -12,6 +13,7 @@ data Conversation { title: Text, entries: List<Text> = [] }
 pub type Transcript {
   shows_tags: Bool,
   session: Session = Session.new(),
+  joiner: Joiner = Joiner.new(),
   conversations: Map<Key, Conversation> = Map(),
   // The conversations that each nick was last seen in. A QUIT or a NICK doesn't name any.
   whereabouts: Map<Key, Set<Key>> = Map(),
@@ -24,6 +26,10 @@ pub fn Transcript.new(shows_tags: Bool) -> Transcript { Transcript { shows_tags 
 
 pub fn Transcript.add(edit self, line: Message) {
   _ = @session.learn(line)  // Most of the server's limits don't matter to a reader.
+  for whole in @joiner.add(line) { @add_whole(whole) }
+}
+
+fn Transcript.add_whole(edit self, line: Message) {
   match line.command {
     "PRIVMSG" | "NOTICE" => @add_speech(line)
     "JOIN" | "PART" | "KICK" | "TOPIC" => @add_channel_event(line)
@@ -34,6 +40,10 @@ pub fn Transcript.add(edit self, line: Message) {
 
 // The conversations in the order that they began, a line at a time.
 pub fn Transcript.finish(take self) -> List<Text> {
+  for line in @joiner.finish() {
+    @add_whole(line) catch Incomplete {} { panic("a batch holds only lines that have their text") }
+  }
+
   var lines = List<Text>()
   for _, conversation in @conversations {
     if not lines.is_empty() { lines.push("") }

@@ -106,3 +106,52 @@ test "a line that lacks a parameter is refused" {
   line = each("PRIVMSG #a", "NOTICE", "JOIN", "KICK #a", "TOPIC #a", "NICK")
   expect decoded([":ann {line}"]) fails Incomplete {}
 }
+
+const batch: List<Text> = [
+  "@time=2027-01-06T10:00:00Z :ann BATCH +7 draft/multiline #a",
+  "@batch=7 :ann PRIVMSG #a :one long ",
+  "@batch=7;draft/multiline-concat :ann PRIVMSG #a :line",
+  "@batch=7 :ann PRIVMSG #a :and another",
+]
+
+const joined_batch: List<Text> = [
+  "[2027-01-06 10:00:00] <ann> one long line",
+  "[2027-01-06 10:00:00] <ann> and another",
+]
+
+fn entries(lines: [Text]) -> List<Text> { copy decoded(lines.map(line => line[..]))[1..] }
+
+test "a multiline batch is put back together" {
+  expect entries(batch + ["BATCH -7", ":bob PRIVMSG #a :ok"]) == joined_batch + ["<bob> ok"]
+}
+
+test "a batch that never closes isn't lost" {
+  expect entries(batch) == joined_batch
+  expect entries(batch + batch + ["BATCH -7"]) == joined_batch + joined_batch
+}
+
+test "a line outside a batch is never joined to another" {
+  expect entries([":ann PRIVMSG #a :x", "@batch=9;draft/multiline-concat :bob PRIVMSG #a :y"])
+    == ["<ann> x", "<bob> y"]
+}
+
+// Lines that refer to each other, so that any order of them finds the odd states.
+table Sample    | line: Str {
+  greeting      | ":s 001 Ann[ :Hi"
+  mapping       | ":s 005 ann CASEMAPPING=ascii STATUSMSG=@é :are supported"
+  join          | ":Ann[ JOIN #A["
+  part          | `:ann{ PART #a{`
+  nick          | ":Ann[ NICK :"
+  quit          | ":Ann[ QUIT :\u{1b}[2J"
+  open          | "BATCH +1 draft/multiline #a"
+  close         | "BATCH -1"
+  part_of_batch | "@batch=1;draft/multiline-concat :Ann[ PRIVMSG #a :§"
+  private       | ":bob NOTICE Ann[ :§\u{7}"
+  marked        | ": PRIVMSG é#a :\u{1}§"
+}
+
+test "in any order, nothing that's said is lost or unsafe to print" (samples: List<Sample>) {
+  text = decoded(samples.map(sample => sample.line), true).join(" ")
+  expect text.count("§") == samples.count(sample => sample.line.contains("§"))
+  expect not text.char_list().any(char => char.is_unsafe_to_print())
+}

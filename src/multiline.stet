@@ -1,0 +1,53 @@
+// Puts back together the messages that were sent as IRCv3 multiline batches.
+import ./message { Message }
+
+const concat_tag = "draft/multiline-concat"
+
+// The tags of the whole message, such as its time, come on the line that opens its batch.
+data Batch { tags: Map<Text, Text>, lines: List<Message> = [] }
+
+pub type Joiner { open: Map<Text, Batch> = Map() }
+
+pub fn Joiner.new() -> Joiner { Joiner {} }
+
+// Returns the lines that are now complete. A batch's lines are held until it closes.
+pub fn Joiner.add(edit self, take line: Message) -> List<Message> {
+  match (line.command[..], line.params[..]) {
+    ("BATCH", [marked_id, "draft/multiline", ..]) if marked_id.starts_with("+") => {
+      // If the connection was lost, an earlier batch with this id may never have closed.
+      abandoned = @close(marked_id[1..])
+      @open[marked_id[1..]] = Batch { tags: line.tags }
+      return abandoned
+    }
+    ("BATCH", [marked_id, ..]) if marked_id.starts_with("-") => return @close(marked_id[1..])
+    ("PRIVMSG" | "NOTICE", [_, _, ..]) => if line.tags.get("batch") is some(id) and @open.has(id) {
+      @open[id].add(line)
+      return []
+    }
+    else => {}
+  }
+
+  [line]
+}
+
+// Returns the lines of any batches that never closed.
+pub fn Joiner.finish(self) -> List<Message> {
+  var lines = List<Message>()
+  for _, batch in @open { lines.extend(batch.lines) }
+  lines
+}
+
+fn Joiner.close(edit self, id: Str) -> List<Message> { @open.swap_remove(id)?.lines else [] }
+
+fn Batch.add(edit self, line: Message) {
+  if line.tags.has(concat_tag) and edit @lines.last() is some(previous) {
+    return previous.params[1].add(line.params[1])
+  }
+
+  var tags = copy @tags
+  for key, value in line.tags {
+    if key != "batch" { tags[key] = value }
+  }
+
+  @lines.push(Message { ..line, tags })
+}
