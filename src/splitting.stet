@@ -2,6 +2,8 @@
 import unicode
 import ./formatting { Style }
 
+const max_char_size = 4
+
 // With this much room, any message can be split: an opening, then a code or a character.
 pub const ample_room = formatting.max_opening_size + formatting.max_code_size + 3
 
@@ -58,7 +60,9 @@ fn body_size(text: Str, room: Int) -> Int? {
     return space + 1
   }
 
-  cut_outside_code(text, unicode.grapheme_start(text, fitting.size))
+  // The search reads to the end of the grapheme, which could be the whole of a long message.
+  nearby = text.first_bytes(room + max_char_size)
+  cut_outside_code(text, unicode.grapheme_start(nearby, fitting.size))
     else cut_outside_code(text, fitting.size)
 }
 

@@ -45,13 +45,14 @@ pub fn Transcript.finish(take self) -> List<Text> {
   }
 
   var lines = List<Text>()
-  for _, conversation in @conversations {
+  for _, edit conversation in @conversations {
     if not lines.is_empty() { lines.push("") }
     lines.push("== {conversation.title} ==")
-    lines.extend(conversation.entries)
+    lines.append(replace(edit conversation.entries, []))
   }
 
-  lines.map(line => printf.replace_control_chars(line))
+  for edit line in lines { line = printf.replace_control_chars(line) }
+  lines
 }
 
 fn Transcript.add_speech(edit self, line: Message) {

@@ -1,0 +1,51 @@
+#!/usr/bin/env python3
+"""Runs large inputs through the built program, $PROGRAM, in an empty folder."""
+import json
+import os
+import subprocess
+
+PREFIX = b":bot!~bot@bots.example.org "
+GREETING = (
+    b":s 001 bot :Welcome bot!~bot@bots.example.org\r\n"
+    b":s 005 bot TARGMAX=PRIVMSG: :are supported\r\n"
+)
+
+
+def run(arguments, given):
+    command = [os.environ["PROGRAM"], *arguments]
+    return subprocess.run(command, input=given, stdout=subprocess.PIPE, check=True, timeout=15).stdout
+
+
+def encode(announcements):
+    """Returns each line's recipients and text, having checked its size and its UTF-8."""
+    queue = "".join(json.dumps(announcement) + "\n" for announcement in announcements)
+    lines = run(["encode", "session"], queue.encode()).split(b"\r\n")
+    assert lines.pop() == b""
+    assert all(len(PREFIX + line + b"\r\n") <= 512 for line in lines)
+    fields = (line.decode().split(" ", 2) for line in lines)
+    return [(targets.split(","), text[1:]) for _, targets, text in fields]
+
+
+with open("session", "wb") as session:
+    session.write(GREETING)
+
+# Long messages, including ones with nowhere good to split.
+for unit in ["some words ", "x", "語", "🇫🇷", "\u0301", "👩\u200d"]:
+    text = unit * (4_000_000 // len(unit.encode()))
+    assert "".join(part for _, part in encode([{"to": ["#a"], "text": text}])) == text, unit
+
+# Many recipients, each named twice.
+names = [f"#room{number}" for number in range(100_000)]
+lines = encode([{"to": names + [name.upper() for name in names], "text": "hi"}])
+assert [name for targets, _ in lines for name in targets] == names
+
+# A long queue.
+assert len(encode({"to": ["#a"], "text": f"news {number}"} for number in range(100_000))) == 100_000
+
+# A long session, which ends with a nick change.
+log = GREETING + "".join(
+    f"@time=2027-01-06T10:00:00Z :user{number % 999}!u@h PRIVMSG #room{number % 50} :hi {number}\r\n"
+    for number in range(300_000)
+).encode() + b":bot NICK herald\r\n"
+assert b"nick: herald\n" in run(["status", "-"], log)
+assert run(["decode"], log).count(b"> hi ") == 300_000
