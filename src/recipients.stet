@@ -9,8 +9,25 @@ pub fn is_valid(name: Str) -> Bool {
 
 // Keeps the first spelling of each name.
 pub fn without_repeats(given: [Text], mapping: CaseMapping) -> List<Text> {
+  // Nobody gets two copies, nobody is left out, and nobody is added.
+  claim every i in 0..result.size {
+    every j in 0..i { mapping.key(result[i]) != mapping.key(result[j]) }
+  }
+
+  claim every name in given {
+    any other in result { mapping.key(other) == mapping.key(name) }
+  }
+
+  claim every name in result { given.has(name) }
+
   var kept = List<Text>(), seen = Set<Key>()
-  for name in given {
+  for at, name in given {
+    invariant every key in seen {
+      any other in kept { mapping.key(other) == key }
+    }
+
+    invariant every earlier in given[..at] { seen.has(mapping.key(earlier)) }
+
     key = mapping.key(name)
     if not seen.has(key) {
       seen.add(key)
@@ -23,6 +40,9 @@ pub fn without_repeats(given: [Text], mapping: CaseMapping) -> List<Text> {
 
 // Fills each group in turn. Joined by commas, a group of several takes at most `max_size` bytes.
 pub fn group(recipients: [Text], limit: TargetLimit, max_size: Int) -> List<List<Text>> {
+  claim result.flat_map(names => names) == recipients
+  claim every names in result { not names.is_empty() and limit.allows(names.size) }
+
   var groups = List<List<Text>>(), from = 0
   while from < recipients.size {
     count = first_group_count(recipients[from..], limit, max_size)
@@ -35,6 +55,7 @@ pub fn group(recipients: [Text], limit: TargetLimit, max_size: Int) -> List<List
 
 fn first_group_count(recipients: [Text], limit: TargetLimit, max_size: Int) -> Int {
   require not recipients.is_empty()
+  claim 1 <= result <= recipients.size and limit.allows(result)
 
   var count = 1, size: Int = recipients[0].size
   while count < recipients.size and limit.allows(count + 1) {
