@@ -29,6 +29,8 @@ pub type Code { effect: Effect, pub readonly size: Int } where 1 <= size <= max_
 
 // Returns the code that starts at this byte, if one does.
 pub fn code_at(text: [u8], at: Size) -> Code? {
+  claim if result is some(code) { at + code.size <= text.size and text[at] < ' ' }
+
   byte = try text.get(at)
   if byte == palette_byte or byte == rgb_byte { return color_code(text, at) }
   if byte == reset_byte { return Code { effect: :reset, size: 1 } }
@@ -110,6 +112,9 @@ pub const max_opening_size = 23
 
 // Returns the codes that put this style into effect on a new line, which goes on with `following`.
 pub fn Style.opening(self, following: Str) -> Text {
+  claim result.size <= max_opening_size
+  claim every byte in result.bytes { byte > 0x01 and byte != '\r' and byte != '\n' }
+
   colors = if @colors is some(set) { set.codes() } else { "" }
   var toggles = ""
   for toggle in Toggle.all {

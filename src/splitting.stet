@@ -12,12 +12,22 @@ pub data NoRoom {}
 // A stretch of the message, and the codes that reopen the formatting that it had there.
 data Piece { opening: Text, body: Text }
 
-// Whether a server or a client could take this byte for the edge of a command. The last of these
+// Has no byte that a server or a client could take for the edge of a command. The last of these
 // marks a CTCP request, such as DCC SEND.
-pub fn is_framing(byte: u8) -> Bool { byte is '\r' | '\n' | 0x00 | 0x01 }
+pub spec fn is_inert(text: [u8]) -> Bool {
+  every byte in text {
+    byte != '\r' and byte != '\n' and byte != 0x00 and byte != 0x01
+  }
+}
 
 // Returns the text of each line, and leaves out those with only spaces and codes.
 pub fn split(message: Str, room: Int) -> List<Text> {
+  claim if succeeds {
+    every part in result { 1 <= part.size <= room and is_inert(part) }
+  }
+
+  claim if room >= ample_room { succeeds }
+
   var parts = List<Text>(), style = Style.plain()
   for paragraph in paragraphs(message) {
     for piece in split_paragraph(paragraph, room, edit style) {
@@ -32,13 +42,33 @@ fn has_content(text: Str) -> Bool { formatting.strip(text).bytes.any(byte => byt
 
 // Dropping a byte could join its neighbors into a formatting code, so each leaves a mark.
 fn paragraphs(message: Str) -> List<Text> {
-  message.split_in(ascii_set("\r\n"))
-    .map(paragraph => paragraph.replace("\u{0}", "\u{fffd}").replace("\u{1}", "\u{fffd}"))
+  claim every paragraph in result { is_inert(paragraph) }
+
+  marked = message.replace("\u{0}", "\u{fffd}").replace("\u{1}", "\u{fffd}").replace("\r", "\n")
+  var found = List<Text>()
+  for paragraph in marked.split('\n') { found.push(paragraph) }
+  found
 }
 
 fn split_paragraph(paragraph: Str, room: Int, edit style: Style) -> List<Piece> {
+  // Nothing is lost, repeated or reordered.
+  claim if succeeds { result.flat_map(piece => piece.body.bytes) == paragraph }
+  claim if succeeds {
+    every piece in result {
+      piece.body.size >= 1 and piece.opening.size + piece.body.size <= room
+    }
+  }
+
+  claim if succeeds and is_inert(paragraph) {
+    every piece in result { is_inert(piece.opening) and is_inert(piece.body) }
+  }
+
+  claim if room >= ample_room { succeeds }
+
   var pieces = List<Piece>(), rest = paragraph
   while not rest.is_empty() {
+    invariant pieces.flat_map(piece => piece.body.bytes) + rest == paragraph
+
     opening = style.opening(rest)
     if opening.size >= room { fail NoRoom {} }
     size = body_size(rest, room - opening.size) else fail NoRoom {}
@@ -53,6 +83,10 @@ fn split_paragraph(paragraph: Str, room: Int, edit style: Style) -> List<Piece> 
 
 // Chooses where to cut: after a word if it can, else between graphemes, else between characters.
 fn body_size(text: Str, room: Int) -> Int? {
+  require not text.is_empty(), room > 0
+  claim if result is some(size) { 1 <= size <= room and text.is_boundary(size) }
+  claim if room >= formatting.max_code_size + 3 { result is not none }
+
   if text.size <= room { return text.size }
 
   fitting = text.first_bytes(room)
@@ -74,6 +108,10 @@ fn starts_with_short_word(text: Str, room: Int) -> Bool {
 // Moves a cut that's inside a formatting code to just before it. Returns none if that leaves
 // nothing before the cut.
 fn cut_outside_code(text: Str, cut: Int) -> Int? {
+  require text.is_boundary(cut)
+  claim if result is some(size) { 1 <= size <= cut and text.is_boundary(size) }
+  claim if cut >= formatting.max_code_size { result is not none }
+
   for start in max(cut - formatting.max_code_size, 0)..cut {
     if formatting.code_at(text, start) is some(code) and start + code.size > cut {
       return if start > 0 { start } else { none }
