@@ -29,14 +29,46 @@ pub fn Refusal.reason(self) -> Text {
 }
 
 pub type Line { kind: Kind, to: List<Text>, text: Text }
+  claim not @to.is_empty() and every name in @to { is_one_parameter(name) }
+  claim splitting.is_inert(@text)
+
+spec fn is_one_parameter(name: [u8]) -> Bool {
+  name.size > 0
+    and name[0] != ':'
+    and not name.has(' ')
+    and not name.has(',')
+    and splitting.is_inert(name)
+}
 
 // The line as it's sent.
 pub fn Line.wire(self) -> Text {
-  "{@kind.command.word} {@to.join(",")} :{@kind.before_text}{@text}{@kind.after_text}\r\n"
+  // The server sees one command, and a client sees a CTCP request only in an action.
+  claim result.ends_with("\r\n")
+  claim every byte in result.bytes[..result.size - 2] {
+    byte != '\r' and byte != '\n' and byte != 0
+  }
+
+  claim if @kind is not :action { not result.has(0x01) }
+
+  frame(@kind, @to, @text)
+}
+
+fn frame(kind: Kind, to: [Text], text: Str) -> Text {
+  "{kind.command.word} {to.join(",")} :{kind.before_text}{text}{kind.after_text}\r\n"
 }
 
 // Returns all of the announcement's lines, or refuses it whole.
 pub fn encode(announcement: Announcement, bot: Source, rules: Rules) -> List<Line> {
+  claim if succeeds {
+    every line in result {
+      session.prefix_size(bot, rules) + line.wire().size <= rules.line_limit
+    }
+  }
+
+  claim if succeeds {
+    every line in result { rules.target_limit(line.kind.command).allows(line.to.size) }
+  }
+
   Announcement { to, text, kind } = announcement
   if to.is_empty() { fail Refusal.no_recipients }
   if to.first_where(name => not recipients.is_valid(name)) is some(name) {
@@ -44,15 +76,21 @@ pub fn encode(announcement: Announcement, bot: Source, rules: Rules) -> List<Lin
   }
 
   budget = rules.line_limit - session.prefix_size(bot, rules)
+  limit = rules.target_limit(kind.command)
   shared_room = room_left(budget, kind, [])
   groups = recipients.group(
     recipients.without_repeats(to, rules.case_mapping),
-    rules.target_limit(kind.command),
+    limit,
     shared_room - room_kept_for_text(text, shared_room),
   )
 
   var lines = List<Line>()
-  for group in groups { lines.append(lines_to(group, kind, text, budget)) }
+  for group in groups {
+    invariant every line in lines { line.kind == kind and limit.allows(line.to.size) }
+
+    lines.append(lines_to(group, kind, text, budget))
+  }
+
   lines
 }
 
@@ -62,11 +100,18 @@ fn room_kept_for_text(text: Str, shared_room: Int) -> Int {
   max(min(text.size, shared_room / 2), splitting.ample_room)
 }
 
-fn room_left(budget: Int, kind: Kind, group: [Text]) -> Int {
-  budget - Line { kind, to: copy group, text: "" }.wire().size
-}
+fn room_left(budget: Int, kind: Kind, group: [Text]) -> Int { budget - frame(kind, group, "").size }
 
 fn lines_to(group: [Text], kind: Kind, text: Str, budget: Int) -> List<Line> {
+  proved require not group.is_empty() and every name in group { is_one_parameter(name) }
+  claim if succeeds {
+    every line in result { line.wire().size <= budget }
+  }
+
+  claim if succeeds {
+    every line in result { line.to == group and line.kind == kind }
+  }
+
   parts = splitting.split(text, room_left(budget, kind, group)) catch splitting.NoRoom {} {
     fail Refusal.no_room(copy group)
   }

@@ -40,6 +40,10 @@ fn Transcript.add_whole(edit self, line: Message) {
 
 // The conversations in the order that they began, a line at a time.
 pub fn Transcript.finish(take self) -> List<Text> {
+  claim every line in result {
+    every char in line.chars { not char.is_unsafe_to_print() }
+  }
+
   for line in @joiner.finish() {
     @add_whole(line) catch Incomplete {} { panic("a batch holds only lines that have their text") }
   }
