@@ -75,7 +75,7 @@ pub fn encode(announcement: Announcement, bot: Source, rules: Rules) -> List<Lin
     fail Refusal.bad_recipient(name)
   }
 
-  budget = rules.line_limit - session.prefix_size(bot, rules)
+  budget = Size.of(rules.line_limit - session.prefix_size(bot, rules)) else fail Refusal.no_room(to)
   limit = rules.target_limit(kind.command)
   shared_room = room_left(budget, kind, [])
   groups = recipients.group(
@@ -100,9 +100,11 @@ fn room_kept_for_text(text: Str, shared_room: Int) -> Int {
   max(min(text.size, shared_room / 2), splitting.ample_room)
 }
 
-fn room_left(budget: Int, kind: Kind, group: [Text]) -> Int { budget - frame(kind, group, "").size }
+fn room_left(budget: Size, kind: Kind, group: [Text]) -> Int {
+  budget - frame(kind, group, "").size
+}
 
-fn lines_to(group: [Text], kind: Kind, text: Str, budget: Int) -> List<Line> {
+fn lines_to(group: [Text], kind: Kind, text: Str, budget: Size) -> List<Line> {
   proved require not group.is_empty() and every name in group { is_one_parameter(name) }
   claim if succeeds {
     every line in result { line.wire().size <= budget }

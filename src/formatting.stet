@@ -30,6 +30,7 @@ pub type Code { effect: Effect, pub readonly size: Int } where 1 <= size <= max_
 // Returns the code that starts at this byte, if one does.
 pub fn code_at(text: [u8], at: Size) -> Code? {
   claim if result is some(code) { at + code.size <= text.size and text[at] < ' ' }
+  claim if result is some(code) { text[at + code.size - 1] < 0x80 }
 
   byte = try text.get(at)
   if byte == palette_byte or byte == rgb_byte { return color_code(text, at) }
@@ -39,6 +40,8 @@ pub fn code_at(text: [u8], at: Size) -> Code? {
 
 // A comma is part of the code only if there's a color on each side of it.
 fn color_code(text: [u8], at: Size) -> Code {
+  require at < text.size
+
   is_rgb = text[at] == rgb_byte
   (foreground, foreground_size) = color_at(text, at + 1, is_rgb)
     else return Code { effect: :clear_colors, size: 1 }
@@ -52,7 +55,7 @@ fn color_code(text: [u8], at: Size) -> Code {
 }
 
 // Reads six hex digits, or else one or two decimal ones. Returns the color and its size.
-fn color_at(text: [u8], at: Int, is_rgb: Bool) -> (Color, Int)? {
+fn color_at(text: [u8], at: Size, is_rgb: Bool) -> (Color, Int)? {
   if is_rgb {
     return (:rgb(Rgb(try (try text.slice(at, at + 6)).parse_digits(16))), 6)
   }
@@ -69,6 +72,8 @@ fn color_at(text: [u8], at: Int, is_rgb: Bool) -> (Color, Int)? {
 pub fn strip(text: Str) -> Text {
   var plain = "", from = 0, at = 0
   while at < text.size {
+    invariant from <= at and text.is_boundary(from)
+
     if code_at(text, at) is some(code) {
       plain.add(text[from..at])
       at += code.size

@@ -3,8 +3,11 @@ import ./message { Message }
 
 const concat_tag = "draft/multiline-concat"
 
+// A PRIVMSG or a NOTICE, with its target and its text.
+type Speech = Message where it.params.size >= 2
+
 // The tags of the whole message, such as its time, come on the line that opens its batch.
-data Batch { tags: Map<Text, Text>, lines: List<Message> = [] }
+data Batch { tags: Map<Text, Text>, lines: List<Speech> = [] }
 
 pub type Joiner { open: Map<Text, Batch> = Map() }
 
@@ -39,7 +42,7 @@ pub fn Joiner.finish(self) -> List<Message> {
 
 fn Joiner.close(edit self, id: Str) -> List<Message> { @open.swap_remove(id)?.lines else [] }
 
-fn Batch.add(edit self, line: Message) {
+fn Batch.add(edit self, line: Speech) {
   if line.tags.has(concat_tag) and edit @lines.last() is some(previous) {
     return previous.params[1].add(line.params[1])
   }

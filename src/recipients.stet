@@ -59,8 +59,9 @@ fn first_group_count(recipients: [Text], limit: TargetLimit, max_size: Int) -> I
 
   var count = 1, size: Int = recipients[0].size
   while count < recipients.size and limit.allows(count + 1) {
-    size += ",".size + recipients[count].size
-    if size > max_size { break }
+    added = ",".size + recipients[count].size
+    if size > max_size or added > max_size - size { break }
+    size += added
     count += 1
   }
 

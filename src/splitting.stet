@@ -101,7 +101,7 @@ fn body_size(text: Str, room: Int) -> Int? {
 }
 
 // A word that's longer than a line has to be cut anyway, so it may as well fill this one.
-fn starts_with_short_word(text: Str, room: Int) -> Bool {
+fn starts_with_short_word(text: Str, room: Size) -> Bool {
   text.size <= room or text.bytes[..=room].has(' ')
 }
 

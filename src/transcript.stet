@@ -95,7 +95,11 @@ fn Transcript.add_user_event(edit self, line: Message) {
 
   places = @whereabouts.swap_remove(@key(actor)) else return
   entry = @entry(line, "-- {actor} {event}")
-  for place in places { @conversations[place].entries.push(entry) }
+  for place in places {
+    edit conversation = @conversations.get(place) else panic("a conversation is never removed")
+    conversation.entries.push(entry)
+  }
+
   if new_nick is some(nick) { @whereabouts[@key(nick)] = places }
 }
 
