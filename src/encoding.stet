@@ -69,6 +69,17 @@ pub fn encode(announcement: Announcement, bot: Source, rules: Rules) -> List<Lin
     every line in result { rules.target_limit(line.kind.command).allows(line.to.size) }
   }
 
+  // Every recipient is on some line, in one spelling or another.
+  claim if succeeds {
+    every name in announcement.to {
+      any line in result {
+        any other in line.to {
+          rules.case_mapping.key(other) == rules.case_mapping.key(name)
+        }
+      }
+    }
+  }
+
   Announcement { to, text, kind } = announcement
   if to.is_empty() { fail Refusal.no_recipients }
   if to.first_where(name => not recipients.is_valid(name)) is some(name) {
@@ -85,10 +96,15 @@ pub fn encode(announcement: Announcement, bot: Source, rules: Rules) -> List<Lin
   )
 
   var lines = List<Line>()
-  for group in groups {
+  for at, group in groups {
     invariant every line in lines { line.kind == kind and limit.allows(line.to.size) }
+    invariant every earlier in groups[..at] {
+      any line in lines { line.to == earlier }
+    }
 
+    spec first = lines.size
     lines.append(lines_to(group, kind, text, budget))
+    prove lines[first].to == group
   }
 
   lines
@@ -113,6 +129,8 @@ fn lines_to(group: [Text], kind: Kind, text: Str, budget: Size) -> List<Line> {
   claim if succeeds {
     every line in result { line.to == group and line.kind == kind }
   }
+
+  claim if succeeds { not result.is_empty() }
 
   parts = splitting.split(text, room_left(budget, kind, group)) catch splitting.NoRoom {} {
     fail Refusal.no_room(copy group)
