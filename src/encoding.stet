@@ -73,9 +73,7 @@ pub fn encode(announcement: Announcement, bot: Source, rules: Rules) -> List<Lin
   claim if succeeds {
     every name in announcement.to {
       any line in result {
-        any other in line.to {
-          rules.case_mapping.key(other) == rules.case_mapping.key(name)
-        }
+        any other in line.to { rules.name_rule().key(other) == rules.name_rule().key(name) }
       }
     }
   }
@@ -90,7 +88,7 @@ pub fn encode(announcement: Announcement, bot: Source, rules: Rules) -> List<Lin
   limit = rules.target_limit(kind.command)
   shared_room = room_left(budget, kind, [])
   groups = recipients.group(
-    recipients.without_repeats(to, rules.case_mapping),
+    recipients.without_repeats(to, rules.name_rule()),
     limit,
     shared_room - room_kept_for_text(text, shared_room),
   )

@@ -22,6 +22,7 @@ pub fn TargetLimit.allows(self, count: Int) -> Bool {
 pub data Rules {
   line_limit: Positive = 512,  // In bytes, with the CR LF.
   case_mapping: CaseMapping = :rfc1459,
+  utf8_mapping: CaseMapping? = none,
   max_user_size: Positive = 10,
   max_host_size: Positive = 64,
   channel_types: Text = "#&",
@@ -42,7 +43,8 @@ pub fn Rules.apply(edit self, token: Str) {
   value = given else ""
   match name {
     "LINELEN" => @line_limit = parse_positive(value)
-    "CASEMAPPING" => @case_mapping = names.mapping_named(value.lower_ascii()) else fail BadValue {}
+    "CASEMAPPING" => @case_mapping = parse_mapping(value)
+    "UTF8MAPPING" => @utf8_mapping = parse_mapping(value)
     "USERLEN" => @max_user_size = parse_positive(value)
     "HOSTLEN" => @max_host_size = parse_positive(value)
     "CHANTYPES" => @channel_types = value
@@ -58,6 +60,7 @@ fn Rules.withdraw(edit self, name: Str) {
   match name {
     "LINELEN" => @line_limit = defaults.line_limit
     "CASEMAPPING" => @case_mapping = defaults.case_mapping
+    "UTF8MAPPING" => @utf8_mapping = defaults.utf8_mapping
     "USERLEN" => @max_user_size = defaults.max_user_size
     "HOSTLEN" => @max_host_size = defaults.max_host_size
     "CHANTYPES" => @channel_types = defaults.channel_types
@@ -67,6 +70,9 @@ fn Rules.withdraw(edit self, name: Str) {
     else => {}
   }
 }
+
+// A server that allows Unicode names may announce a simpler CASEMAPPING, for older clients.
+pub fn Rules.name_rule(self) -> CaseMapping { @utf8_mapping else @case_mapping }
 
 // TARGMAX replaces the older MAXTARGETS, and a command that it leaves out takes one recipient.
 pub fn Rules.target_limit(self, command: Command) -> TargetLimit {
@@ -84,6 +90,10 @@ pub fn Rules.channel_of(self, target: Str) -> Str? {
 
 fn Rules.is_channel(self, name: Str) -> Bool {
   not name.is_empty() and @channel_types.contains(name.first_chars(1))
+}
+
+fn parse_mapping(label: Str) -> CaseMapping {
+  names.mapping_named(label.lower_ascii()) else fail BadValue {}
 }
 
 fn parse_positive(digits: Str) -> Positive {

@@ -33,6 +33,12 @@ test "recipients are grouped only where the server says so" {
   expect rules_from("TARGMAX=PRIVMSG:4 MAXTARGETS=9").target_limit(:notice) == :at_most(1)
 }
 
+test "UTF8MAPPING overrides CASEMAPPING, in either order" {
+  expect rules_from("UTF8MAPPING=rfc8265 CASEMAPPING=ascii").name_rule() == :precis
+  expect rules_from("CASEMAPPING=ascii UTF8MAPPING=rfc8265").name_rule() == :precis
+  expect rules_from("CASEMAPPING=ascii UTF8MAPPING=rfc8265 -UTF8MAPPING").name_rule() == :ascii
+}
+
 test "a value that makes no sense is refused" {
   token = each(
     "LINELEN",

@@ -14,7 +14,7 @@ const history_batch_types: List<Text> = ["chathistory", "draft/chathistory", "zn
 pub fn Session.new() -> Session { Session {} }
 
 pub fn Session.is_bot(self, nick: Str) -> Bool {
-  @bot is some(bot) and @rules.case_mapping.is_same(bot.name, nick)
+  @bot is some(bot) and @rules.name_rule().is_same(bot.name, nick)
 }
 
 pub fn Session.is_history(self, line: Message) -> Bool {

@@ -11,7 +11,7 @@ pub fn describe(bot: Source, rules: Rules) -> List<Text> {
     "host: {bot.host else "unknown"}",
     "prefix: {session.prefix_size(bot, rules)} bytes",
     "line limit: {rules.line_limit} bytes",
-    "case mapping: {rules.case_mapping.label}",
+    "case mapping: {rules.name_rule().label}",
   ]
 
   for command in Command.all {

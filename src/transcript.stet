@@ -131,7 +131,7 @@ fn Transcript.private_title(self, line: Message, target: Str) -> Text {
   if @key(speaker) <= @key(target) { "{speaker} and {target}" } else { "{target} and {speaker}" }
 }
 
-fn Transcript.key(self, name: Str) -> Key { @session.rules.case_mapping.key(name) }
+fn Transcript.key(self, name: Str) -> Key { @session.rules.name_rule().key(name) }
 
 fn Transcript.record(edit self, title: Str, line: Message, description: Str) {
   place = @key(title)
