@@ -17,3 +17,37 @@
 5. No line names more recipients than the server allows.
 6. Everything visible in a message arrives, in order, and formatted as it was written.
 7. Nothing that someone says on IRC can control the terminal that shows the decoded conversation.
+
+## Other rules
+**Learning from a session**
+- The bot's nick comes from 001 and its own NICK. Its user name and host come from the end of 001,
+  the prefix of its own lines, 396 and CHGHOST. The latest counts.
+- A change to the bot's user mode `x` makes its host unknown until a later line shows it.
+- Replayed history (a chathistory or ZNC playback batch) teaches nothing about the bot.
+- Each 001 starts a new connection, and all that was learned is forgotten.
+- Unless 005 says otherwise, a line has 512 bytes and one recipient, names compare by `rfc1459`, a
+  user name has up to 10 bytes after a `~`, and a host up to 64.
+- TARGMAX overrides MAXTARGETS, and UTF8MAPPING overrides CASEMAPPING.
+- A session's line that isn't IRC, or a 005 value that isn't understood, is ignored with a warning.
+  That doesn't change the exit code of `encode` or `status`.
+- An incoming byte that isn't UTF-8 is read as Latin-1. A last line with no ending counts as whole.
+
+**Encoding**
+- An announcement is sent whole or not at all. It's refused if it has an unknown field, no
+  recipients, a name that can't be a parameter, only spaces and codes for text, or no room on a line.
+- Repeated recipients are dropped within an announcement, and the first spelling is used. `#room`
+  and `@#room` are different recipients.
+- A group stops growing when it would leave the text less than half of the line, unless the text
+  needs less. It always leaves at least 40 bytes.
+- A line breaks after a space, which stays on that line. A word that's longer than a line is cut
+  between graphemes, or between characters if one grapheme is too long. A code is never cut.
+- CR and LF in the text start a new line, and formatting carries over. NUL and the CTCP byte (0x01)
+  become U+FFFD. A line that would have only spaces and codes isn't sent.
+
+**Decoding**
+- Messages, notices, CTCP, joins, parts, kicks and topics are shown. A nick change or a quit is
+  shown where that person has been seen and hasn't left. Other commands are left out.
+- A line with no prefix is taken to be the bot's own, so the encoder's output can be decoded.
+- A private conversation is named for the other party, or for both if neither is known as the bot.
+- A `time` tag that isn't valid is ignored. A tab becomes a space, and other control characters and
+  direction marks become U+FFFD.

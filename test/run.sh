@@ -22,6 +22,15 @@ printf ':s 001 bot :Welcome bot!u@h\r\n:s 005 bot TARGMAX=PRIVMSG:4 :are support
 expect_exit 0 "$PROGRAM" status session
 expect_text out 'prefix: 9 bytes'
 
+printf '%s\n' '{"to": ["#a", "#A", "b"], "text": "\u0002hi\r\nQUIT"}' '{"to": [], "text": "x"}' > queue
+printf 'PRIVMSG #a,b :\002hi\r\nPRIVMSG #a,b :\002QUIT\r\n' > expected
+expect_exit 1 "$PROGRAM" encode session queue
+cmp expected out
+expect_text err 'queue:2: not sent: there are no recipients'
+
+expect_exit 0 "$PROGRAM" decode expected
+expect_text out '<me> QUIT'
+
 expect_exit 2 "$PROGRAM" status missing
 expect_text err 'no such file or folder'
 
