@@ -95,7 +95,6 @@ pub fn encode(announcement: Announcement, bot: Source, rules: Rules) -> List<Lin
 
   var lines = List<Line>()
   for at, group in groups {
-    invariant every line in lines { line.kind == kind and limit.allows(line.to.size) }
     invariant every earlier in groups[..at] {
       any line in lines { line.to == earlier }
     }

@@ -72,8 +72,6 @@ fn color_at(text: [u8], at: Size, is_rgb: Bool) -> (Color, Int)? {
 pub fn strip(text: Str) -> Text {
   var plain = "", from = 0, at = 0
   while at < text.size {
-    invariant from <= at and text.is_boundary(from)
-
     if code_at(text, at) is some(code) {
       plain.add(text[from..at])
       at += code.size

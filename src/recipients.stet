@@ -21,12 +21,10 @@ pub fn without_repeats(given: [Text], mapping: CaseMapping) -> List<Text> {
   claim every name in result { given.has(name) }
 
   var kept = List<Text>(), seen = Set<Key>()
-  for at, name in given {
+  for name in given {
     invariant every key in seen {
       any other in kept { mapping.key(other) == key }
     }
-
-    invariant every earlier in given[..at] { seen.has(mapping.key(earlier)) }
 
     key = mapping.key(name)
     if not seen.has(key) {

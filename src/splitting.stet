@@ -67,6 +67,7 @@ fn split_paragraph(paragraph: Str, room: Int, edit style: Style) -> List<Piece> 
 
   var pieces = List<Piece>(), rest = paragraph
   while not rest.is_empty() {
+    // Each piece is taken from the front of what's left.
     invariant pieces.flat_map(piece => piece.body.bytes) + rest == paragraph
 
     opening = style.opening(rest)
