@@ -40,6 +40,10 @@ fn warn(file: Str, line_number: Int, problem: Str) {
   Log.line("linebudget: {system.unquoted_line("{file}:{line_number}: {problem}")}")
 }
 
+fn print_lines(lines: [Text]) {
+  io.with_stdout(add => for line in lines { add("{line}\n") })
+}
+
 // Passes each line that isn't blank to `handle`, with its number.
 fn each_line<E>(path: Path?, handle: fn(Int, [u8]) fails E | io.Error) {
   var line_number = 0
@@ -100,13 +104,13 @@ fn decode_log(log: cli.FileOrDash?, options: DecodeOptions) -> u8 {
     }
   })
 
-  for line in conversations.finish() { Console.print(line) }
+  print_lines(conversations.finish())
   exit_code
 }
 
 fn show_status(session_file: cli.FileOrDash) -> u8 {
   (bot, rules) = read_session(session_file)
-  for line in status.describe(bot, rules) { Console.print(line) }
+  print_lines(status.describe(bot, rules))
   0
 }
 

@@ -34,5 +34,12 @@ expect_text out '<me> QUIT'
 expect_exit 2 "$PROGRAM" status missing
 expect_text err 'no such file or folder'
 
+if [ -w /dev/full ]; then
+  for arguments in 'encode session queue' 'decode expected' 'status session'; do
+    expect_exit 2 sh -c "\"\$PROGRAM\" $arguments > /dev/full"
+    expect_text err 'the disk is full'
+  done
+fi
+
 expect_exit 0 "$PROGRAM" --help
 expect_text out usage
