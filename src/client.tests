@@ -31,7 +31,7 @@ pub fn message_of(atoms: [Atom]) -> Text { atoms.map(atom => atom.text).join("")
 
 pub data Pen { toggles: Set<Char> = Set(), foreground: Text = "", background: Text = "" }
 
-// Each character that's shown for this text, apart from blanks, with how it looks.
+// Each character that's shown for this text, with how it looks. A line break is shown as LF.
 pub fn shown(text: Str) -> List<(Char, Pen)> {
   var cells = List<(Char, Pen)>(), pen = Pen {}, rest = text
   while rest.next_char() is some(char) {
@@ -55,13 +55,49 @@ pub fn shown(text: Str) -> List<(Char, Pen)> {
           rest = after_comma
         }
       }
-      ' ' | '\r' | '\n' => {}
+      '\r' => cells.push(('\n', pen))
       '\u{0}' | '\u{1}' => cells.push(('\u{fffd}', pen))
       else => cells.push((char, pen))
     }
   }
 
   cells
+}
+
+// True if the lines show the message from start to end, each with a stretch of one of the message's
+// own lines. Blanks may be missing between two lines, but never within one.
+pub fn shows_whole(lines: [Text], message: Str) -> Bool {
+  whole = shown(message)
+  var done = 0
+  for line in lines {
+    cells = shown(line)
+    indent = leading_blanks(cells)
+    start = done + leading_blanks(whole[done..]) - indent
+    if indent == cells.size or start < done or line.has('\n') or line.has('\r') { return false }
+    if whole[start..].first_items(cells.size) != cells { return false }
+    done = start + cells.size
+  }
+
+  done + leading_blanks(whole[done..]) == whole.size
+}
+
+fn leading_blanks(cells: [(Char, Pen)]) -> Int {
+  cells.find_where(((char, _)) => char is not ' ' | '\n') else cells.size
+}
+
+test "the model tells a whole message from a damaged one" {
+  expect shows_whole(["a b ", "\u{2}c", "\u{2} d"], "a b \u{2}c\n\n d ")
+  expect not shows_whole(["ab"], each("a b", "a\nb", "a\u{2}b", "abc", "cab", "ba"))
+  expect not shows_whole(["a b"], each("ab", "a  b", "a\nb", "a\u{1f} \u{1f}b"))
+  expect not shows_whole(["a ", " b"], "a b")
+  expect not shows_whole(["a", "a"], "a")
+  expect not shows_whole(["a", " "], "a ")
+}
+
+// The words that a reader sees.
+pub fn words(text: Str) -> List<Text> {
+  plain = shown(text).map(((char, _)) => "{char}").join("")
+  plain.words().map(word => copy word)
 }
 
 // Returns "" if the text doesn't start with a color.

@@ -67,7 +67,7 @@ test "through a model server, each recipient sees the whole message once" (
   given = others + [first]
   text = client.message_of(atoms) + "!"
   rules = Rules { line_limit, targets_of_any_command: :at_most(max_targets) }
-  var screens = List.filled(4, client.shown(""))
+  var screens = List.filled(4, List<Text>())
   for line in sent(Announcement { to: given.map(name => name.spelling), text, kind }, rules) {
     expect (prefix + line).size <= line_limit
     [command, list, trailing] = line.split_n(' ', 3) else panic("too few parameters")
@@ -79,12 +79,12 @@ test "through a model server, each recipient sees the whole message once" (
     expect body.find_in(ascii_set("\r\n\u{0}\u{1}")) is none
     for target in list.split(',') {
       name = Name.all.first_where(known => known.spelling == target) else panic("a stranger")
-      screens[name.person].append(client.shown(body))
+      screens[name.person].push(body)
     }
   }
 
   for person, screen in screens {
     is_addressed = given.any(name => name.person == person)
-    expect screen == client.shown(if is_addressed { text } else { "" })
+    expect client.shows_whole(screen, if is_addressed { text } else { "" })
   }
 }

@@ -59,5 +59,16 @@ test "a client shows the parts as it would have shown the whole" (atoms: List<At
   }
 
   expect parts.all(part => part.size <= room)
-  expect parts.flat_map(part => client.shown(part)) == client.shown(message)
+  expect client.shows_whole(parts, message)
+}
+
+// Side by side, two atoms make a word of at most 28 bytes, and an opening takes at most 23.
+type RoomForWords = Int where 51 <= it <= 120
+
+test "words that fit on a line are neither cut nor run together" (
+  pairs: List<(Atom, Atom)>,
+  room: RoomForWords,
+) {
+  message = client.message_of(pairs.flat_map(((first, second)) => [first, second, :space]))
+  expect split(message, room).flat_map(part => client.words(part)) == client.words(message)
 }
