@@ -72,7 +72,7 @@ fn split_paragraph(paragraph: Str, room: Int, edit style: Style) -> List<Piece> 
 
     opening = style.opening(rest)
     if opening.size >= room { fail NoRoom {} }
-    size = body_size(rest, room - opening.size) else fail NoRoom {}
+    size = body_size(rest, room - opening.size, room) else fail NoRoom {}
     body = rest[..size]
     style.follow(body)
     pieces.push(Piece { opening, body })
@@ -83,15 +83,17 @@ fn split_paragraph(paragraph: Str, room: Int, edit style: Style) -> List<Piece> 
 }
 
 // Chooses where to cut: after a word if it can, else between graphemes, else between characters.
-fn body_size(text: Str, room: Int) -> Int? {
-  require not text.is_empty(), room > 0
+// The next line may have no formatting to reopen, and then has all of `full_room`.
+fn body_size(text: Str, room: Int, full_room: Int) -> Int? {
+  require not text.is_empty(), 0 < room <= full_room
   claim if result is some(size) { 1 <= size <= room and text.is_boundary(size) }
   claim if room >= formatting.max_code_size + 3 { result is not none }
 
   if text.size <= room { return text.size }
 
   fitting = text.first_bytes(room)
-  if fitting.find_last(' ') is some(space) and starts_with_short_word(text[space + 1..], room) {
+  if fitting.find_last(' ') is some(space)
+      and starts_with_short_word(text[space + 1..], full_room) {
     return space + 1
   }
 
@@ -102,7 +104,9 @@ fn body_size(text: Str, room: Int) -> Int? {
 }
 
 // A word that's longer than a line has to be cut anyway, so it may as well fill this one.
-fn starts_with_short_word(text: Str, room: Size) -> Bool {
+fn starts_with_short_word(text: Str, room: Int) -> Bool {
+  require room > 0
+
   text.size <= room or text.bytes[..=room].has(' ')
 }
 

@@ -13,6 +13,10 @@ test "a word that no line can hold fills the one that it starts on" {
   expect split("a bcdefghijkl", 5) == ["a bcd", "efghi", "jkl"]
 }
 
+test "a word that fits on the next line stays whole, even if this one had less room" {
+  expect split("\u{3}4a\nb\u{f} cdefghi", 8) == ["\u{3}4a", "\u{3}04b\u{f} ", "cdefghi"]
+}
+
 test "characters stay whole, and so do graphemes if they fit" {
   expect split("ééé", 5) == ["éé", "é"]
   expect split("abe\u{301}c", 4) == ["ab", "e\u{301}c"]
