@@ -1,4 +1,5 @@
 // IRC's formatting codes, and the style that they leave in effect.
+import ./reading
 
 table Toggle    | byte: Ascii {
   bold          | 0x02
@@ -31,6 +32,7 @@ pub type Code { effect: Effect, pub readonly size: Int } where 1 <= size <= max_
 pub fn code_at(text: [u8], at: Size) -> Code? {
   claim if result is some(code) { at + code.size <= text.size and text[at] < ' ' }
   claim if result is some(code) { text[at + code.size - 1] < 0x80 }
+  claim if at <= text.size { (result?.size else 0) == reading.code_size(text[at..]) }
 
   byte = try text.get(at)
   if byte == palette_byte or byte == rgb_byte { return color_code(text, at) }
@@ -56,6 +58,8 @@ fn color_code(text: [u8], at: Size) -> Code {
 
 // Reads six hex digits, or else one or two decimal ones. Returns the color and its size.
 fn color_at(text: [u8], at: Size, is_rgb: Bool) -> (Color, Int)? {
+  claim (if result is some((_, size)) { size } else { 0 }) == reading.color_size(text, at, is_rgb)
+
   if is_rgb {
     return (:rgb(Rgb(try (try text.slice(at, at + 6)).parse_digits(16))), 6)
   }
@@ -70,8 +74,13 @@ fn color_at(text: [u8], at: Size, is_rgb: Bool) -> (Color, Int)? {
 
 // Returns the text without its codes.
 pub fn strip(text: Str) -> Text {
+  claim result == reading.plain(text)
+
   var plain = "", from = 0, at = 0
   while at < text.size {
+    invariant 0 <= from <= at <= text.size
+    invariant plain + text.bytes[from..at] + reading.plain(text.bytes[at..]) == reading.plain(text)
+
     if code_at(text, at) is some(code) {
       plain.add(text[from..at])
       at += code.size
@@ -118,9 +127,16 @@ pub fn Style.opening(self, following: Str) -> Text {
   claim result.size <= max_opening_size
   claim every byte in result.bytes { byte > 0x01 and byte != '\r' and byte != '\n' }
 
+  // However much of `following` is on the line, the codes add nothing to it and swallow none of it.
+  claim every end in 0..=following.size {
+    reading.plain(result + following.bytes[..end]) == reading.plain(following.bytes[..end])
+  }
+
   colors = if @colors is some(set) { set.codes() } else { "" }
   var toggles = ""
   for toggle in Toggle.all {
+    invariant every byte in toggles.bytes { reading.is_lone_code(byte) }
+
     if @is_on[Int(toggle)] { toggles.push(toggle.byte) }
   }
 
@@ -130,10 +146,25 @@ pub fn Style.opening(self, following: Str) -> Text {
     toggles = "\u{2}\u{2}"
   }
 
+  prove every end in 0..=following.size {
+    reading.plain(colors + toggles + following.bytes[..end])
+      == reading.plain(following.bytes[..end])
+  } by {
+    reading.lone_codes_are_hidden(toggles, following.bytes[..end])
+    prove reading.plain(colors + (toggles + following.bytes[..end]))
+        == reading.plain(toggles + following.bytes[..end]) by {
+      if not colors.is_empty() {
+        reading.colors_are_hidden(colors, toggles + following.bytes[..end])
+      }
+    }
+  }
+
   colors + toggles
 }
 
 fn Colors.codes(self) -> Text {
+  claim reading.is_full_colors(result)
+
   foreground = "{Char(@foreground.code_byte())}{@foreground.digits()}"
   background = @background else return foreground
   if background.code_byte() == @foreground.code_byte() {
@@ -150,6 +181,11 @@ fn Color.code_byte(self) -> Ascii {
 
 // Always at full width, so that a digit in the text can't join the code.
 fn Color.digits(self) -> Text {
+  claim result.size == if self is :palette(_) { 2 } else { 6 }
+  claim every byte in result.bytes {
+    digit_of(byte) < if self is :palette(_) { 10 } else { 16 }
+  }
+
   match self {
     :palette(index) => index.zero_pad(2)
     :rgb(value) => value.hex(6)
