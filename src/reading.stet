@@ -24,6 +24,7 @@ pub spec fn is_lone_code(byte: u8) -> Bool {
 // The size of the formatting code that the text starts with, or 0.
 pub spec fn code_size(text: [u8]) -> Int {
   claim 0 <= result <= min(text.size, 14)
+  claim every i in 1..result { text[i] > ' ' }
 
   first = text.first() else return 0
   if is_lone_code(first) { return 1 }
@@ -40,4 +41,40 @@ pub spec fn plain(text: [u8]) -> [u8] {
 
   if text.is_empty() { return [] }
   if code_size(text) > 0 { plain(text[code_size(text)..]) } else { [text[0]] + plain(text[1..]) }
+}
+
+// A message as it's meant to be read: its lines without their codes, each with an LF after it.
+pub spec fn meant(message: [u8]) -> [u8] {
+  message.flat_map(byte => marked(byte)).parts('\n').flat_map(line => plain(line) + "\n")
+}
+
+// A CR breaks the line too, and the two bytes that can't be sent are shown as U+FFFD.
+pub spec fn marked(byte: u8) -> [u8] {
+  match byte {
+    0x00 | 0x01 => "\u{fffd}"
+    '\r' => "\n"
+    else => [byte]
+  }
+}
+
+pub spec fn is_blank(text: [u8]) -> Bool {
+  every byte in text { byte is ' ' | '\n' }
+}
+
+// The lines show `whole` once, from start to end, each with an unbroken stretch of it. Only blanks
+// are missing, and only where one line gives way to the next, or at either end.
+pub spec fn shows_whole(lines: [[u8]], whole: [u8]) -> Bool {
+  decreases lines.size
+
+  last = lines.last() else return is_blank(whole)
+  seen = plain(last)
+  any start in 0..=whole.size - seen.size {
+    shows_whole(lines[..lines.size - 1], whole[..start])
+      and whole[start..start + seen.size] == seen
+      and is_blank(whole[start + seen.size..])
+  }
+}
+
+pub spec fn is_outside_codes(text: [u8], cut: Int) -> Bool {
+  0 <= cut <= text.size and every start in 0..cut { start + code_size(text[start..]) <= cut }
 }

@@ -1,6 +1,7 @@
 // Splits a message into parts that each fit on a line.
 import unicode
 import ./formatting { Style }
+import ./reading
 
 const max_char_size = 4
 
@@ -26,13 +27,34 @@ pub fn split(message: Str, room: Int) -> List<Text> {
     every part in result { 1 <= part.size <= room and is_inert(part) }
   }
 
+  claim if succeeds { reading.shows_whole(result, reading.meant(message)) }
   claim if room >= ample_room { succeeds }
 
   var parts = List<Text>(), style = Style.plain()
-  for paragraph in paragraphs(message) {
-    for piece in split_paragraph(paragraph, room, edit style) {
-      if has_content(piece.body) { parts.push(piece.opening + piece.body) }
+  spec var done: List<u8> = []
+  all = paragraphs(message)
+  for at, paragraph in all {
+    invariant done == all[..at].flat_map(line => reading.plain(line) + "\n")
+    invariant reading.shows_whole(parts, done)
+
+    spec before = done
+    pieces = split_paragraph(paragraph, room, edit style)
+    for index, piece in pieces {
+      invariant done == before + pieces[..index].flat_map(each => reading.plain(each.body))
+      invariant reading.shows_whole(parts, done)
+
+      if has_content(piece.body) {
+        proof reading.line_is_shown(parts, done, piece.opening + piece.body)
+        parts.push(piece.opening + piece.body)
+      } else {
+        proof reading.blanks_may_be_missing(parts, done, reading.plain(piece.body))
+      }
+
+      spec done = done + reading.plain(piece.body)
     }
+
+    proof reading.blanks_may_be_missing(parts, done, "\n")
+    spec done = done + "\n"
   }
 
   parts
@@ -43,8 +65,11 @@ fn has_content(text: Str) -> Bool { formatting.strip(text).bytes.any(byte => byt
 // Dropping a byte could join its neighbors into a formatting code, so each leaves a mark.
 fn paragraphs(message: Str) -> List<Text> {
   claim every paragraph in result { is_inert(paragraph) }
+  claim result == message.bytes.flat_map(byte => reading.marked(byte)).parts('\n')
 
   marked = message.replace("\u{0}", "\u{fffd}").replace("\u{1}", "\u{fffd}").replace("\r", "\n")
+  proof reading.marking_is_replacing(message)
+  prove marked == message.bytes.flat_map(byte => reading.marked(byte))
   var found = List<Text>()
   for paragraph in marked.split('\n') { found.push(paragraph) }
   found
@@ -53,6 +78,15 @@ fn paragraphs(message: Str) -> List<Text> {
 fn split_paragraph(paragraph: Str, room: Int, edit style: Style) -> List<Piece> {
   // Nothing is lost, repeated or reordered.
   claim if succeeds { result.flat_map(piece => piece.body.bytes) == paragraph }
+
+  // Cutting it and reopening its formatting don't change what there is to read.
+  claim if succeeds {
+    result.flat_map(piece => reading.plain(piece.body)) == reading.plain(paragraph)
+      and every piece in result {
+        reading.plain(piece.opening + piece.body) == reading.plain(piece.body)
+      }
+  }
+
   claim if succeeds {
     every piece in result {
       piece.body.size >= 1 and piece.opening.size + piece.body.size <= room
@@ -69,10 +103,13 @@ fn split_paragraph(paragraph: Str, room: Int, edit style: Style) -> List<Piece> 
   while not rest.is_empty() {
     // Each piece is taken from the front of what's left.
     invariant pieces.flat_map(piece => piece.body.bytes) + rest == paragraph
+    invariant pieces.flat_map(piece => reading.plain(piece.body)) + reading.plain(rest)
+      == reading.plain(paragraph)
 
     opening = style.opening(rest)
     if opening.size >= room { fail NoRoom {} }
     size = body_size(rest, room - opening.size, room) else fail NoRoom {}
+    proof reading.cut_changes_nothing(rest, size)
     body = rest[..size]
     style.follow(body)
     pieces.push(Piece { opening, body })
@@ -87,6 +124,7 @@ fn split_paragraph(paragraph: Str, room: Int, edit style: Style) -> List<Piece> 
 fn body_size(text: Str, room: Int, full_room: Int) -> Int? {
   require not text.is_empty(), 0 < room <= full_room
   claim if result is some(size) { 1 <= size <= room and text.is_boundary(size) }
+  claim if result is some(size) { reading.is_outside_codes(text, size) }
   claim if room >= formatting.max_code_size + 3 { result is not none }
 
   if text.size <= room { return text.size }
@@ -115,6 +153,7 @@ fn starts_with_short_word(text: Str, room: Int) -> Bool {
 fn cut_outside_code(text: Str, cut: Int) -> Int? {
   require text.is_boundary(cut)
   claim if result is some(size) { 1 <= size <= cut and text.is_boundary(size) }
+  claim if result is some(size) { reading.is_outside_codes(text, size) }
   claim if cut >= formatting.max_code_size { result is not none }
 
   for start in max(cut - formatting.max_code_size, 0)..cut {

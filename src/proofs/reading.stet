@@ -49,3 +49,103 @@ pub proof fn colors_are_hidden(codes: [u8], text: [u8]) {
     prove codes + text == codes[..end] + (codes[end..] + text)
   }
 }
+
+pub proof fn cut_changes_nothing(text: [u8], cut: Int) {
+  require is_outside_codes(text, cut)
+  decreases cut
+  claim plain(text[..cut]) + plain(text[cut..]) == plain(text)
+
+  if cut > 0 {
+    prove text[0..] == text
+    prove code_size(text[..cut]) == code_size(text)
+    step = max(code_size(text), 1)
+    prove every start in 0..cut - step {
+      start + code_size(text[step..][start..]) <= cut - step
+    } by {
+      prove text[step..][start..] == text[step + start..]
+    }
+
+    cut_changes_nothing(text[step..], cut - step)
+    prove text[step..][..cut - step] == text[..cut][step..]
+    prove text[step..][cut - step..] == text[cut..]
+  }
+}
+
+pub proof fn line_is_shown(lines: [[u8]], whole: [u8], line: [u8]) {
+  require shows_whole(lines, whole)
+  claim shows_whole(lines + [line], whole + plain(line))
+
+  prove (lines + [line])[..lines.size] == lines
+  prove (whole + plain(line))[..whole.size] == whole
+  prove (whole + plain(line))[whole.size..whole.size + plain(line).size] == plain(line)
+}
+
+pub proof fn blanks_may_be_missing(lines: [[u8]], whole: [u8], blanks: [u8]) {
+  require shows_whole(lines, whole), is_blank(blanks)
+  claim shows_whole(lines, whole + blanks)
+
+  prove every start in 0..=whole.size { (whole + blanks)[..start] == whole[..start] }
+}
+
+spec fn swapped(text: [u8], byte: u8, by: [u8]) -> [u8] {
+  text.flat_map(each => if each == byte { by } else { [each] })
+}
+
+proof fn swapping_two_parts(first: [u8], second: [u8], byte: u8, by: [u8]) {
+  claim swapped(first + second, byte, by) == swapped(first, byte, by) + swapped(second, byte, by)
+}
+
+proof fn swapping_nothing(text: [u8], byte: u8, by: [u8]) {
+  require not text.has(byte)
+  claim swapped(text, byte, by) == text
+}
+
+proof fn replacing_is_swapping(text: [u8], byte: u8, by: [u8]) {
+  decreases text.size
+  claim text.replace([byte], by) == swapped(text, byte, by)
+
+  prove every i in 0..text.size { appears_at(text, [byte], i) == (text[i] == byte) }
+
+  if text.find_bytes([byte]) is some(at) {
+    swapping_nothing(text[..at], byte, by)
+    replacing_is_swapping(text[at + 1..], byte, by)
+    swapping_two_parts(text[..at], [byte], byte, by)
+    swapping_two_parts(text[..at] + [byte], text[at + 1..], byte, by)
+    prove text == text[..at] + [byte] + text[at + 1..]
+  } else {
+    swapping_nothing(text, byte, by)
+  }
+}
+
+proof fn marking_is_swapping(text: [u8]) {
+  decreases text.size
+  claim text.flat_map(byte => marked(byte))
+    == swapped(swapped(swapped(text, 0x00, "\u{fffd}"), 0x01, "\u{fffd}"), '\r', "\n")
+
+  if text.last() is some(last) {
+    marking_is_swapping(text[..text.size - 1])
+    front = swapped(text[..text.size - 1], 0x00, "\u{fffd}")
+    back = swapped([last], 0x00, "\u{fffd}")
+    prove swapped(text, 0x00, "\u{fffd}") == front + back
+    swapping_two_parts(front, back, 0x01, "\u{fffd}")
+    swapping_two_parts(
+      swapped(front, 0x01, "\u{fffd}"),
+      swapped(back, 0x01, "\u{fffd}"),
+      '\r',
+      "\n",
+    )
+    swapping_nothing("\u{fffd}", 0x01, "\u{fffd}")
+    swapping_nothing("\u{fffd}", '\r', "\n")
+    prove swapped(swapped(back, 0x01, "\u{fffd}"), '\r', "\n") == marked(last)
+  }
+}
+
+pub proof fn marking_is_replacing(text: [u8]) {
+  claim text.flat_map(byte => marked(byte))
+    == text.replace([0x00], "\u{fffd}").replace([0x01], "\u{fffd}").replace(['\r'], "\n")
+
+  marking_is_swapping(text)
+  replacing_is_swapping(text, 0x00, "\u{fffd}")
+  replacing_is_swapping(text.replace([0x00], "\u{fffd}"), 0x01, "\u{fffd}")
+  replacing_is_swapping(text.replace([0x00], "\u{fffd}").replace([0x01], "\u{fffd}"), '\r', "\n")
+}
