@@ -1,6 +1,10 @@
 // Turns an announcement into the lines that the bot sends.
+part proofs/encoding
+
 import json { Json }
 import ./message { Source }
+import ./names { CaseMapping }
+import ./reading
 import ./recipients
 import ./server { Command, Rules }
 import ./session
@@ -57,6 +61,14 @@ fn frame(kind: Kind, to: [Text], text: Str) -> Text {
   "{kind.command.word} {to.join(",")} :{kind.before_text}{text}{kind.after_text}\r\n"
 }
 
+// The texts that the server relays to the recipient that has this key. A line that names it twice
+// is relayed twice.
+spec fn relayed(lines: [Line], mapping: CaseMapping, key: [u8]) -> [[u8]] {
+  lines.flat_map(
+    line => range_list(0, recipients.mentions(line.to, mapping, key)).map(_ => line.text.bytes)
+  )
+}
+
 // Returns all of the announcement's lines, or refuses it whole.
 pub fn encode(announcement: Announcement, bot: Source, rules: Rules) -> List<Line> {
   claim if succeeds {
@@ -78,6 +90,23 @@ pub fn encode(announcement: Announcement, bot: Source, rules: Rules) -> List<Lin
     }
   }
 
+  // Each recipient reads the whole message just once, however many ways its name is spelled.
+  claim if succeeds {
+    every name in announcement.to {
+      reading.shows_whole(
+        relayed(result, rules.name_rule(), rules.name_rule().key(name)),
+        reading.meant(announcement.text),
+      )
+    }
+  }
+
+  // Nobody else gets any of it.
+  claim if succeeds {
+    every line in result {
+      line.kind == announcement.kind and every name in line.to { announcement.to.has(name) }
+    }
+  }
+
   Announcement { to, text, kind } = announcement
   if to.is_empty() { fail Refusal.no_recipients }
   if to.first_where(name => not recipients.is_valid(name)) is some(name) {
@@ -87,8 +116,9 @@ pub fn encode(announcement: Announcement, bot: Source, rules: Rules) -> List<Lin
   budget = Size.of(rules.line_limit - session.prefix_size(bot, rules)) else fail Refusal.no_room(to)
   limit = rules.target_limit(kind.command)
   shared_room = room_left(budget, kind, [])
+  mapping = rules.name_rule()
   groups = recipients.group(
-    recipients.without_repeats(to, rules.name_rule()),
+    recipients.without_repeats(to, mapping),
     limit,
     shared_room - room_kept_for_text(text, shared_room),
   )
@@ -99,9 +129,20 @@ pub fn encode(announcement: Announcement, bot: Source, rules: Rules) -> List<Lin
       any line in lines { line.to == earlier }
     }
 
-    spec first = lines.size
-    lines.append(lines_to(group, kind, text, budget))
-    prove lines[first].to == group
+    invariant every name in to {
+      is_served(groups[..at], lines, mapping, mapping.key(name), text)
+    }
+
+    spec before = lines
+    added = lines_to(group, kind, text, budget)
+    prove every name in to {
+      is_served(groups[..at + 1], before + added, mapping, mapping.key(name), text)
+    } by {
+      serving_a_group(groups, at, before, added, mapping, mapping.key(name), text)
+    }
+
+    lines.append(added)
+    prove lines[before.size].to == group
   }
 
   lines
@@ -128,6 +169,9 @@ fn lines_to(group: [Text], kind: Kind, text: Str, budget: Size) -> List<Line> {
   }
 
   claim if succeeds { not result.is_empty() }
+  claim if succeeds {
+    reading.shows_whole(result.map(line => line.text.bytes), reading.meant(text))
+  }
 
   parts = splitting.split(text, room_left(budget, kind, group)) catch splitting.NoRoom {} {
     fail Refusal.no_room(copy group)

@@ -7,6 +7,12 @@ pub fn is_valid(name: Str) -> Bool {
   not name.is_empty() and name[0] != ':' and name.bytes.all(byte => byte > ' ' and byte != ',')
 }
 
+// How many of the names the server takes for the recipient that has this key. Every real name
+// passes the test of its size, which is there because a proof's texts have no limit.
+pub spec fn mentions(given: [Text], mapping: CaseMapping, key: [u8]) -> Int {
+  given.count(name => name.size <= Size.max_items() and mapping.key(name) == key)
+}
+
 // Keeps the first spelling of each name.
 pub fn without_repeats(given: [Text], mapping: CaseMapping) -> List<Text> {
   // Nobody gets two copies, nobody is left out, and nobody is added.
@@ -19,11 +25,16 @@ pub fn without_repeats(given: [Text], mapping: CaseMapping) -> List<Text> {
   }
 
   claim every name in result { given.has(name) }
+  claim every name in given { mentions(result, mapping, mapping.key(name)) == 1 }
 
   var kept = List<Text>(), seen = Set<Key>()
   for name in given {
     invariant every key in seen {
       any other in kept { mapping.key(other) == key }
+    }
+
+    invariant every key: Key {
+      mentions(kept, mapping, key) == if seen.has(key) { 1 } else { 0 }
     }
 
     key = mapping.key(name)
