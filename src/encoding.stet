@@ -69,8 +69,30 @@ spec fn relayed(lines: [Line], mapping: CaseMapping, key: [u8]) -> [[u8]] {
   )
 }
 
+// It has recipients and something to read, each name could be a nick or a channel, and a line to
+// any one of them would have 40 bytes left for text.
+spec fn is_sendable(announcement: Announcement, line_size: Int) -> Bool {
+  framing = match announcement.kind {
+    :privmsg => "PRIVMSG  :\r\n".size
+    :notice => "NOTICE  :\r\n".size
+    :action => "PRIVMSG  :\u{1}ACTION \u{1}\r\n".size
+  }
+
+  not announcement.to.is_empty()
+    and not reading.is_blank(reading.meant(announcement.text))
+    and every name in announcement.to {
+      is_one_parameter(name)
+        and (every byte in name.bytes { byte >= ' ' })
+        and framing + name.size + 40 <= line_size
+    }
+}
+
 // Returns all of the announcement's lines, or refuses it whole.
 pub fn encode(announcement: Announcement, bot: Source, rules: Rules) -> List<Line> {
+  claim if is_sendable(announcement, rules.line_limit - session.prefix_size(bot, rules)) {
+    succeeds
+  }
+
   claim if succeeds {
     every line in result {
       session.prefix_size(bot, rules) + line.wire().size <= rules.line_limit
@@ -155,6 +177,14 @@ fn room_kept_for_text(text: Str, shared_room: Int) -> Int {
 }
 
 fn room_left(budget: Size, kind: Kind, group: [Text]) -> Int {
+  claim result
+    == budget
+      - kind.command.word.size
+      - kind.before_text.size
+      - kind.after_text.size
+      - "  :\r\n".size
+      - group.join(",").size
+
   budget - frame(kind, group, "").size
 }
 
@@ -169,6 +199,11 @@ fn lines_to(group: [Text], kind: Kind, text: Str, budget: Size) -> List<Line> {
   }
 
   claim if succeeds { not result.is_empty() }
+  claim if room_left(budget, kind, group) >= splitting.ample_room
+      and not reading.is_blank(reading.meant(text)) {
+    succeeds
+  }
+
   claim if succeeds {
     reading.shows_whole(result.map(line => line.text.bytes), reading.meant(text))
   }

@@ -34,6 +34,11 @@ test "a long list of recipients doesn't squeeze out the text" {
   expect sent(Announcement { to, text: "x".repeat(2400) }, rules).size == 46
 }
 
+test "a short message is sent even if a long name leaves it little room" {
+  name = "b".repeat(478)
+  expect sent(Announcement { to: [name], text: "hi" }) == ["PRIVMSG {name} :hi\r\n"]
+}
+
 test "what can't be sent is refused" {
   expect sent(Announcement { to: [], text: "hi" }) fails :no_recipients
   expect sent(Announcement { to: ["#a", "b :x\r\nQUIT"], text: "hi" }) fails :bad_recipient(_)

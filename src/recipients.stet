@@ -51,6 +51,7 @@ pub fn without_repeats(given: [Text], mapping: CaseMapping) -> List<Text> {
 pub fn group(recipients: [Text], limit: TargetLimit, max_size: Int) -> List<List<Text>> {
   claim result.flat_map(names => names) == recipients
   claim every names in result { not names.is_empty() and limit.allows(names.size) }
+  claim every names in result { names.size == 1 or names.join(",").size <= max_size }
 
   var groups = List<List<Text>>(), from = 0
   while from < recipients.size {
@@ -65,9 +66,12 @@ pub fn group(recipients: [Text], limit: TargetLimit, max_size: Int) -> List<List
 fn first_group_count(recipients: [Text], limit: TargetLimit, max_size: Int) -> Int {
   require not recipients.is_empty()
   claim 1 <= result <= recipients.size and limit.allows(result)
+  claim result == 1 or recipients[..result].join(",").size <= max_size
 
   var count = 1, size: Int = recipients[0].size
   while count < recipients.size and limit.allows(count + 1) {
+    invariant size == recipients[..count].join(",").size
+
     added = ",".size + recipients[count].size
     if size > max_size or added > max_size - size { break }
     size += added

@@ -110,6 +110,12 @@ pub fn prefix_size(bot: Source, rules: Rules) -> Int {
     }
   }
 
+  // It keeps no more room than that takes.
+  claim result
+    <= ":{bot.name}!@ ".size
+      + (bot.user?.size else (rules.max_user_size + 1))
+      + (bot.host?.size else rules.max_host_size)
+
   // Not every server counts the ~ before an unverified user name toward its limit.
   user_size = bot.user?.size else (rules.max_user_size + "~".size)
   host_size = bot.host?.size else rules.max_host_size
