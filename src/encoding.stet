@@ -54,6 +54,13 @@ pub fn Line.wire(self) -> Text {
 
   claim if @kind is not :action { not result.has(0x01) }
 
+  // It says what the Line does, so what's proved of Lines is true of what's sent.
+  claim result == match @kind {
+    :privmsg => "PRIVMSG " + @to.join(",") + " :" + @text + "\r\n"
+    :notice => "NOTICE " + @to.join(",") + " :" + @text + "\r\n"
+    :action => "PRIVMSG " + @to.join(",") + " :\u{1}ACTION " + @text + "\u{1}\r\n"
+  }
+
   frame(@kind, @to, @text)
 }
 
@@ -100,7 +107,9 @@ pub fn encode(announcement: Announcement, bot: Source, rules: Rules) -> List<Lin
   }
 
   claim if succeeds {
-    every line in result { rules.target_limit(line.kind.command).allows(line.to.size) }
+    every line in result {
+      if rules.target_limit(line.kind.command) is :at_most(limit) { line.to.size <= limit }
+    }
   }
 
   // Every recipient is on some line, in one spelling or another.

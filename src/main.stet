@@ -5,7 +5,7 @@ import cli
 import io
 import json
 import system
-import ./encoding { Announcement }
+import ./encoding { Announcement, Line }
 import ./message { Source }
 import ./server { Rules }
 import ./session { Session }
@@ -40,7 +40,14 @@ fn warn(file: Str, line_number: Int, problem: Str) {
   Log.line("linebudget: {system.unquoted_line("{file}:{line_number}: {problem}")}")
 }
 
+// These lines hold other people's words, which mustn't be able to control a terminal.
 fn print_lines(lines: [Text]) {
+  proved require every line in lines {
+    every char in line.chars { not char.is_unsafe_to_print() }
+  }
+
+  claim if succeeds { io.printed() == lines.flat_map(line => "{line}\n".bytes) }
+
   io.with_stdout(add => for line in lines { add("{line}\n") })
 }
 
@@ -69,7 +76,20 @@ fn read_session(file: cli.FileOrDash) -> (Source, Rules) {
   (learned.bot else fail NoWelcome {}, learned.rules)
 }
 
+fn send(lines: [Line]) {
+  claim if succeeds { io.printed() == lines.flat_map(line => line.wire().bytes) }
+
+  io.with_stdout(add => for line in lines { add(line.wire()) })
+}
+
 fn encode_queue(session_file: cli.FileOrDash, queue: cli.FileOrDash?) -> u8 {
+  // All that's printed is what `encode` returned, for the bot and the rules that the session gave.
+  claim never uses Stdout except [send, cli.report]
+  claim before send(lines) { last encoding.encode returned encoded and encoded == lines }
+  claim before encoding.encode(_, sender, limits) {
+    last read_session returned learned and learned.0 == sender and identical(learned.1, limits)
+  }
+
   queue_path = queue?.path()
   if session_file.path() is none and queue_path is none {
     return cli.report(cli.invalid("linebudget", "only one input can be standard input"))
@@ -89,13 +109,15 @@ fn encode_queue(session_file: cli.FileOrDash, queue: cli.FileOrDash?) -> u8 {
       return warn(queue?.text() else "-", line_number, "not sent: {reason}")
     }
 
-    io.with_stdout(add => for line in lines { add(line.wire()) })
+    send(lines)
   })
 
   exit_code
 }
 
 fn decode_log(log: cli.FileOrDash?, options: DecodeOptions) -> u8 {
+  claim never uses Stdout except [print_lines]
+
   var conversations = Transcript.new(options.tags), exit_code: u8 = 0
   each_line(log?.path(), (line_number, line) => {
     conversations.add(message.parse(line)) catch _ {
@@ -109,6 +131,8 @@ fn decode_log(log: cli.FileOrDash?, options: DecodeOptions) -> u8 {
 }
 
 fn show_status(session_file: cli.FileOrDash) -> u8 {
+  claim never uses Stdout except [print_lines]
+
   (bot, rules) = read_session(session_file)
   print_lines(status.describe(bot, rules))
   0
