@@ -24,10 +24,11 @@ pub fn Session.is_history(self, line: Message) -> Bool {
 // Takes in the next line, and returns any of the server's tokens that couldn't be understood.
 pub fn Session.learn(edit self, line: Message) -> List<Text> {
   match line.command {
+    "BATCH" => @track_batch(line)
+    _ if @is_history(line) => {}
     "001" => @start_connection(line.params)
     "005" => return @learn_rules(line.params)
-    "BATCH" => @track_batch(line)
-    else => if not @is_history(line) { @learn_identity(line) }
+    else => @learn_identity(line)
   }
 
   []
@@ -38,10 +39,11 @@ fn Session.start_connection(edit self, params: [Text]) {
   [nick, ..] = params else return
   self = Session { bot: Source { name: nick } }
 
-  // Many servers end their welcome with the bot's whole prefix.
+  // Many servers end their welcome with the bot's whole prefix. Part of one may be a mail address.
   [_, .., welcome] = params else return
   mask = Source.parse(welcome.words().last() else return)
-  if @is_bot(mask.name) { @set_address(mask.user, mask.host) }
+  is_whole = mask.user is not none and mask.host is not none
+  if is_whole and @is_bot(mask.name) { @set_address(mask.user, mask.host) }
 }
 
 fn Session.learn_rules(edit self, params: [Text]) -> List<Text> {

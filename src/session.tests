@@ -1,4 +1,5 @@
 import ./message
+import ./network { Connection, Network, Step }
 
 const welcome = ":irc.example 001 bot :Welcome to the network"
 
@@ -19,6 +20,8 @@ test "the welcome names the bot" {
   expect mask_after([welcome]) == "bot!?@?"
   expect mask_after([":s 001 bot :Welcome, bot!~u@h"]) == "bot!~u@h"
   expect mask_after([":s 001 bot :Questions go to help@example.org"]) == "bot!?@?"
+  expect mask_after([":s 001 help :Questions go to help@example.org"]) == "help!?@?"
+  expect mask_after([":s 001 bot :Welcome, ann!u@h"]) == "bot!?@?"
 }
 
 test "the bot's own lines show its address, and other people's don't" {
@@ -63,6 +66,12 @@ test "replayed history teaches nothing" {
   expect mask_after(history[..] + live) == "robot!u@h"
 }
 
+test "a replayed greeting teaches nothing either" {
+  opening = [welcome, ":s BATCH +1 {each("chathistory", "draft/chathistory", "znc.in/playback")}"]
+  replayed = each("@batch=1 :s 001 b :Welcome b!u@h", "@batch=1 :s 005 bot LINELEN=1024")
+  expect after(opening[..] + [replayed]) == after(opening)
+}
+
 test "a new connection starts afresh" {
   first = [welcome, ":s 005 bot LINELEN=1024 :are supported", ":bot!u@h JOIN #room"]
   expect after(first).rules.line_limit == 1024
@@ -74,6 +83,28 @@ test "a bad token is reported, and the ones beside it still count" {
   line = message.parse(":s 005 LINELEN USERLEN=many :LINELEN=600")
   expect session.learn(line) == ["USERLEN=many"]
   expect session.rules == Rules { line_limit: 600 }
+}
+
+test "what's learned is all that a model server has shown, and is true" (
+  first: Connection,
+  steps: List<Step>,
+) {
+  var real = Network {}, session = Session.new()
+  for step in [Step.live(:connect(first))] + steps {
+    for line in real.run(step) { expect session.learn(message.parse(line)).is_empty() }
+
+    bot = session.bot else panic("the bot has been welcomed")
+    expect bot == Source {
+      name: real.nick.text,
+      user: if real.has_shown_user { real.user.text } else { none },
+      host: if real.has_shown_host { real.host.text } else { none },
+    }
+
+    expect prefix_size(bot, session.rules) >= ":{real.mask()} ".size
+    expect session.rules.line_limit == real.line_limit
+    expect session.rules.target_limit(:privmsg) == :at_most(real.max_targets)
+    expect session.rules.name_rule() == if real.is_ascii { :ascii } else { :rfc1459 }
+  }
 }
 
 expect prefix_size(Source.parse("bot!~u@host"), Rules {}) == 13

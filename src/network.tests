@@ -1,0 +1,152 @@
+// A model server, which knows the bot's real prefix and writes the session that the bot would
+// receive. It shares no code with the program.
+
+// Nicks with the same number are one nick, under that column's rule.
+pub table Nick | text: Str            | by_ascii: Int | by_rfc1459: Int {
+  short        | "b["                 | 0             | 0
+  upper        | "B["                 | 0             | 0
+  brace        | `b{`                 | 1             | 0
+  long         | "a-much-longer-nick" | 2             | 2
+}
+
+// The longest of each is all that a server allows by default.
+pub table User | text: Str {
+  short        | "u"
+  longest      | "~0123456789"
+}
+
+pub table Host | text: Str {
+  short        | "h"
+  address      | "2001:db8::1"
+  longest      | "a-name.that-takes-all-of.the-sixty-four-bytes.it-may.example.org"
+}
+
+pub type Welcome = plain | with_nick | with_prefix | with_mail_address
+pub type LineLimit = Int where 190 <= it <= 300
+pub type MaxTargets = Int where 1 <= it <= 4
+
+pub data Connection { nick: Nick, user: User, host: Host, welcome: Welcome, is_ascii: Bool }
+
+pub type Event =
+  | connect(Connection)
+  | set_limits(LineLimit, MaxTargets)
+  | withdraw_limits
+  | join
+  | rename(Nick)
+  | refuse_nick(Nick)
+  | set_host(Host)
+  | set_address(User, Host)
+  | change_host(User, Host)
+  | hide_host(Host)
+  | set_other_modes
+  | stranger(Nick, Deed)
+
+pub type Deed = join | rename | change_host | set_mode | forge
+
+// What a replay shows did happen once, but says nothing of the present.
+pub type Step = live(Event) | replay(Event)
+
+pub data Network {
+  nick: Nick = :short,
+  user: User = :short,
+  host: Host = :short,
+  has_shown_user: Bool = false,
+  has_shown_host: Bool = false,
+  is_ascii: Bool = false,
+  line_limit: Int = 512,
+  max_targets: Int = 1,
+}
+
+pub fn Network.mask(self) -> Text { "{@nick.text}!{@user.text}@{@host.text}" }
+
+pub fn Network.is_same(self, first: Nick, second: Nick) -> Bool {
+  if @is_ascii { first.by_ascii == second.by_ascii } else { first.by_rfc1459 == second.by_rfc1459 }
+}
+
+// Takes the step, and returns the lines that the bot receives.
+pub fn Network.run(edit self, step: Step) -> List<Text> {
+  match step {
+    :live(event) => @announce(event)
+    :replay(event) => {
+      var past = copy self
+      var lines: List<Text> = [":s BATCH +old chathistory #room"]
+      for line in past.announce(event) { lines.push("@batch=old;time=2027-01-05T10:00:00Z {line}") }
+      lines + [":s BATCH -old"]
+    }
+  }
+}
+
+fn Network.announce(edit self, event: Event) -> List<Text> {
+  me = @nick.text
+  from_me = ":{@mask()}"
+  if event is :join | :rename(_) | :set_address(_, _) | :change_host(_, _) {
+    (@has_shown_user, @has_shown_host) = (true, true)
+  }
+
+  match event {
+    :connect(connection) => @connect(connection)
+    :set_limits(line_limit, max_targets) => {
+      (@line_limit, @max_targets) = (line_limit, max_targets)
+      [":s 005 {me} LINELEN={line_limit} TARGMAX=JOIN:,PRIVMSG:{max_targets} :are supported"]
+    }
+    :withdraw_limits => {
+      (@line_limit, @max_targets) = (512, 1)
+      [":s 005 {me} -LINELEN -TARGMAX :are supported"]
+    }
+    :join => ["{from_me} JOIN #room"]
+    :rename(nick) => {
+      @nick = nick
+      ["{from_me} NICK :{nick.text}"]
+    }
+    :refuse_nick(nick) => [":s 433 {me} {nick.text} :Nickname is in use"]
+    :set_host(host) => {
+      (@host, @has_shown_host) = (host, true)
+      [":s 396 {me} {host.text} :is now your host"]
+    }
+    :set_address(user, host) => {
+      (@user, @host) = (user, host)
+      [":s 396 {me} {user.text}@{host.text} :is now your host"]
+    }
+    :change_host(user, host) => {
+      (@user, @host) = (user, host)
+      ["{from_me} CHGHOST {user.text} {host.text}"]
+    }
+    :hide_host(host) => {
+      (@host, @has_shown_user, @has_shown_host) = (host, true, false)
+      ["{from_me} MODE {me} :+ix"]
+    }
+    :set_other_modes => [":{me} MODE {me} :+iw", ":s MODE {me} +s +x", ":s MODE #room +x {me}"]
+    :stranger(nick, deed) => if @is_same(nick, @nick) { [] } else { [@by_stranger(nick, deed)] }
+  }
+}
+
+fn Network.connect(edit self, connection: Connection) -> List<Text> {
+  Connection { nick, user, host, welcome, is_ascii } = connection
+  is_shown = welcome is :with_prefix
+  self = Network { nick, user, host, is_ascii, has_shown_user: is_shown, has_shown_host: is_shown }
+  ending = match welcome {
+    :plain => "to the network"
+    :with_nick => "{nick.text}"
+    :with_prefix => @mask()
+    :with_mail_address => "and send your questions to {nick.text}@x.org"
+  }
+
+  [
+    ":s NOTICE * :Looking up your host",
+    ":s 001 {nick.text} :Welcome {ending}",
+    ":s 005 {nick.text} {if is_ascii { "CASEMAPPING=ascii" } else { "SAFELIST" }} :are supported",
+  ]
+}
+
+// The stranger may have a nick that the bot once had, or one that another rule would call the same.
+fn Network.by_stranger(self, nick: Nick, deed: Deed) -> Text {
+  rest = match deed {
+    :join => "JOIN #room"
+    :rename => "NICK :z"
+    :change_host => "CHGHOST y z"
+    :set_mode => "MODE {nick.text} +x"
+    :forge => "PRIVMSG {@nick.text} ::{@nick.text}!y@z NICK z"
+  }
+
+  ":{nick.text}!y@z {rest}"
+}
