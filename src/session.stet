@@ -1,5 +1,6 @@
 // What a session's incoming lines reveal about the bot and its server.
 import ./message { Message, Source }
+import ./names { CaseMapping }
 import ./server { Rules }
 
 pub type Session {
@@ -21,8 +22,70 @@ pub fn Session.is_history(self, line: Message) -> Bool {
   line.tags.get("batch") is some(batch) and @history_batches.has(batch)
 }
 
+// The prefix that the server really puts on the bot's lines.
+data Prefix { nick: Text, user: Text, host: Text }
+
+// The nick is right, and so is each other part that's known.
+spec fn is_true_of(bot: Source?, real: Prefix) -> Bool {
+  bot is some(known)
+    and known.name == real.nick
+    and (known.user else real.user) == real.user
+    and (known.host else real.host) == real.host
+}
+
+// An honest server could send this line, after its welcome, as the bot's prefix goes from `was` to
+// `now`.
+spec fn could_report(line: Message, was: Prefix, now: Prefix, mapping: CaseMapping) -> Bool {
+  is_own = line.source is some(source) and mapping.is_same(was.nick, source.name)
+  if is_own
+      and line.source is some(source)
+      and not is_true_of(Source { ..source, name: was.nick }, was) {
+    return false
+  }
+
+  params = line.params
+  if line.command == "NICK" and is_own and params.size >= 1 {
+    now == Prefix { ..was, nick: params[0] }
+  } else if line.command == "CHGHOST" and is_own and params.size >= 2 {
+    now == Prefix { ..was, user: params[0], host: params[1] }
+  } else if line.command == "396" and params.size >= 2 {
+    now.nick == was.nick
+      and not now.user.has('@')
+      and not now.host.has('@')
+      and (params[1] == now.user + "@" + now.host
+        or (params[1] == now.host and now.user == was.user))
+  } else if line.command == "MODE"
+      and params.size >= 2
+      and mapping.is_same(was.nick, params[0])
+      and params[1].has('x') {
+    now.nick == was.nick and now.user == was.user
+  } else {
+    line.command != "001" and now == was
+  }
+}
+
 // Takes in the next line, and returns any of the server's tokens that couldn't be understood.
 pub fn Session.learn(edit self, line: Message) -> List<Text> {
+  // If what was known of the bot was true, it stays true, whatever other people say or do.
+  claim every was: Prefix {
+    every now: Prefix {
+      if is_true_of(old @bot, was)
+          and not (old self).is_history(line)
+          and could_report(line, was, now, (old @rules).name_rule()) {
+        is_true_of(@bot, now)
+      }
+    }
+  }
+
+  claim if (old self).is_history(line) { @bot == old @bot and identical(@rules, old @rules) }
+
+  // A welcome gives the nick, and brings back the default rules. Only a 005 changes them otherwise.
+  claim if line.command == "001" and line.params.size >= 1 and not (old self).is_history(line) {
+    @bot is some(bot) and bot.name == line.params[0] and @rules == Rules {}
+  }
+
+  claim if line.command != "001" and line.command != "005" { identical(@rules, old @rules) }
+
   match line.command {
     "BATCH" => @track_batch(line)
     _ if @is_history(line) => {}
