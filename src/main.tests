@@ -1,5 +1,7 @@
 // These tests run the real main on a simulated machine.
 import server/scenarios { CommandResult, run_command }
+import ./client { Atom }
+import ./network { Connection, LineLimit, MaxTargets, Network, Nick, Step }
 
 const session_log = """
   :irc.example 001 bot :Welcome to the network
@@ -61,6 +63,77 @@ test "encode follows the session's nick and limits" with scenarios {
 
   with_tool(() => {
     expect run_command("encode session", input: queue) == CommandResult { stdout: expected }
+  })
+}
+
+test "whatever the session, a queue reaches just its recipients, whole and once" (
+  first: Connection,
+  line_limit: LineLimit,
+  max_targets: MaxTargets,
+  steps: List<Step>,
+  to: List<Nick>,
+  atoms: List<Atom>,
+) with scenarios {
+  var real = Network {}, log = List<Text>()
+  for step in [Step.live(:connect(first)), :live(:set_limits(line_limit, max_targets))] + steps {
+    log.append(real.run(step))
+  }
+
+  // The second announcement has no spaces, so it fills its lines to the last byte.
+  queue: List<(List<Nick>, Text)> = [
+    (to + [:short], client.message_of(atoms) + "!"),
+    ([Nick.long, :brace, :upper], "x".repeat(600)),
+  ]
+
+  entries = queue.map(((nicks, text)) => {
+    json.encode(Announcement { to: nicks.map(nick => nick.text), text })
+  })
+
+  scenarios.run(main, autostart: false, files: [("session", log.join("\r\n"))], () => {
+    result = run_command("encode session", input: entries.join("\n"))
+    expect result.exit_code == 0 and result.stderr == ""
+    for nick in Nick.all {
+      texts = queue.filter(((nicks, _)) => nicks.any(other => real.is_same(nick, other)))
+      expect client.shows_whole(
+        real.relay(result.stdout, nick),
+        texts.map(each => each.1).join("\u{f}\n"),
+      )
+    }
+  })
+}
+
+test "each reason for a refusal is reported, with the queue's name" with scenarios {
+  long_name = "n".repeat(70)
+  queue = [
+    `{"to": [], "text": "hi"}`,
+    `{"to": ["#a"], "text": " \n\u0002"}`,
+    json.encode(Announcement { to: ["#a", long_name], text: "hi" }),
+  ]
+
+  with_tool(() => {
+    scenarios.write_file("queue", queue.join("\n"))
+    result = run_command("encode session queue")
+    expect result.exit_code == 1 and result.stdout == ""
+    expect result.stderr.lines() == [
+      "linebudget: queue:1: not sent: there are no recipients",
+      "linebudget: queue:2: not sent: there's no text to show",
+      "linebudget: queue:3: not sent: a line to {long_name} has no room for the text",
+    ]
+  })
+}
+
+test "neither a server nor a queue can control the terminal through a warning" with scenarios {
+  control = each("\u{1b}[2J", "\u{9b}2J", "\u{202e}", "\u{7f}")
+  log = ":s 001 bot :Hi\n:s 005 bot LINELEN={control}\n"
+  queue = [
+    json.encode(Announcement { to: [",{control}"], text: "hi" }),
+    "\{{json.quote(control)}: 1}",
+  ]
+
+  with_tool(() => {
+    scenarios.write_file("hostile", log)
+    warnings = run_command("encode hostile", input: queue.join("\n")).stderr
+    expect warnings.lines().size == 3 and not warnings.contains(control.first_chars(1))
   })
 }
 

@@ -150,3 +150,23 @@ fn Network.by_stranger(self, nick: Nick, deed: Deed) -> Text {
 
   ":{nick.text}!y@z {rest}"
 }
+
+// Relays the bot's PRIVMSG lines as a server would, and returns the texts that reach one person.
+// Whatever is past the line limit is lost.
+pub fn Network.relay(self, sent: Str, person: Nick) -> List<Text> {
+  var received = List<Text>()
+  lines = sent.strip_suffix("\r\n") else panic("the last line has no ending")
+  for line in lines.split_text("\r\n") {
+    relayed = ":{@mask()} {line}"
+    [_, "PRIVMSG", targets, trailing] =
+      relayed.first_bytes(@line_limit - 2).split_n(' ', 4) else panic("not a message")
+    if targets.split(',').count() > @max_targets { panic("too many recipients") }
+    for target in targets.split(',') {
+      nick = Nick.all.first_where(known => known.text == target) else panic("no such nick")
+      text = trailing.strip_prefix(":") else panic("the text has no colon")
+      if @is_same(nick, person) { received.push(text) }
+    }
+  }
+
+  received
+}
