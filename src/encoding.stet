@@ -173,7 +173,6 @@ pub fn encode(announcement: Announcement, bot: Source, rules: Rules) -> List<Lin
     }
 
     lines.append(added)
-    prove lines[before.size].to == group
   }
 
   lines

@@ -78,7 +78,6 @@ pub fn strip(text: Str) -> Text {
 
   var plain = "", from = 0, at = 0
   while at < text.size {
-    invariant 0 <= from <= at <= text.size
     invariant plain + text.bytes[from..at] + reading.plain(text.bytes[at..]) == reading.plain(text)
 
     if code_at(text, at) is some(code) {

@@ -75,6 +75,7 @@ pub spec fn shows_whole(lines: [[u8]], whole: [u8]) -> Bool {
   }
 }
 
+// No code starts before the cut and ends after it.
 pub spec fn is_outside_codes(text: [u8], cut: Int) -> Bool {
   0 <= cut <= text.size and every start in 0..cut { start + code_size(text[start..]) <= cut }
 }

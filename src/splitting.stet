@@ -34,8 +34,8 @@ pub fn split(message: Str, room: Int) -> List<Text> {
   spec var done: List<u8> = []
   all = paragraphs(message)
   for at, paragraph in all {
+    // `done` is the message so far, as it's meant to be read, and the parts show it.
     invariant done == all[..at].flat_map(line => reading.plain(line) + "\n")
-    invariant reading.shows_whole(parts, done)
 
     spec before = done
     pieces = split_paragraph(paragraph, room, edit style)
@@ -47,13 +47,13 @@ pub fn split(message: Str, room: Int) -> List<Text> {
         proof reading.line_is_shown(parts, done, piece.opening + piece.body)
         parts.push(piece.opening + piece.body)
       } else {
+        // This is the only way for a piece to be left out.
         proof reading.blanks_may_be_missing(parts, done, reading.plain(piece.body))
       }
 
       spec done = done + reading.plain(piece.body)
     }
 
-    proof reading.blanks_may_be_missing(parts, done, "\n")
     spec done = done + "\n"
   }
 

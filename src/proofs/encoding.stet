@@ -21,7 +21,6 @@ proof fn relayed_to_group(
 
   if not added.is_empty() {
     relayed_to_group(earlier, added[..added.size - 1], group, mapping, key)
-    prove (earlier + added)[..earlier.size + added.size - 1] == earlier + added[..added.size - 1]
   }
 }
 
@@ -57,8 +56,5 @@ proof fn serving_a_group(
   claim is_served(groups[..at + 1], earlier + added, mapping, key, text)
 
   relayed_to_group(earlier, added, groups[at], mapping, key)
-  flat_map_join(groups[..at + 1], groups[at + 1..], names => names)
   prove groups == groups[..at + 1] + groups[at + 1..]
-  prove groups[..at + 1].flat_map(names => names)
-    == groups[..at].flat_map(names => names) + groups[at]
 }

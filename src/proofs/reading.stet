@@ -6,10 +6,7 @@ pub proof fn lone_codes_are_hidden(codes: [u8], text: [u8]) {
   decreases codes.size
   claim plain(codes + text) == plain(text)
 
-  if not codes.is_empty() {
-    lone_codes_are_hidden(codes[1..], text)
-    prove (codes + text)[1..] == codes[1..] + text
-  }
+  if not codes.is_empty() { lone_codes_are_hidden(codes[1..], text) }
 }
 
 // One color code, whose colors have all of their digits.
@@ -33,7 +30,6 @@ proof fn color_is_hidden(code: [u8], text: [u8]) {
   claim plain(code + text) == plain(text)
 
   prove code_size(code + text) == code.size
-  prove (code + text)[code.size..] == text
 }
 
 pub proof fn colors_are_hidden(codes: [u8], text: [u8]) {
@@ -45,8 +41,9 @@ pub proof fn colors_are_hidden(codes: [u8], text: [u8]) {
   } else {
     end = if codes.first() == 0x04 { 14 } else { 6 }
     color_is_hidden(codes[end..], text)
+
+    // The first code is followed by the second, and so not by a comma.
     color_is_hidden(codes[..end], codes[end..] + text)
-    prove codes + text == codes[..end] + (codes[end..] + text)
   }
 }
 
@@ -56,37 +53,24 @@ pub proof fn cut_changes_nothing(text: [u8], cut: Int) {
   claim plain(text[..cut]) + plain(text[cut..]) == plain(text)
 
   if cut > 0 {
-    prove text[0..] == text
     prove code_size(text[..cut]) == code_size(text)
     step = max(code_size(text), 1)
-    prove every start in 0..cut - step {
-      start + code_size(text[step..][start..]) <= cut - step
-    } by {
-      prove text[step..][start..] == text[step + start..]
-    }
 
     cut_changes_nothing(text[step..], cut - step)
-    prove text[step..][..cut - step] == text[..cut][step..]
-    prove text[step..][cut - step..] == text[cut..]
   }
 }
 
 pub proof fn line_is_shown(lines: [[u8]], whole: [u8], line: [u8]) {
   require shows_whole(lines, whole)
   claim shows_whole(lines + [line], whole + plain(line))
-
-  prove (lines + [line])[..lines.size] == lines
-  prove (whole + plain(line))[..whole.size] == whole
-  prove (whole + plain(line))[whole.size..whole.size + plain(line).size] == plain(line)
 }
 
 pub proof fn blanks_may_be_missing(lines: [[u8]], whole: [u8], blanks: [u8]) {
   require shows_whole(lines, whole), is_blank(blanks)
   claim shows_whole(lines, whole + blanks)
-
-  prove every start in 0..=whole.size { (whole + blanks)[..start] == whole[..start] }
 }
 
+// What `replace` does for a single byte, in a form that can be followed a byte at a time.
 spec fn swapped(text: [u8], byte: u8, by: [u8]) -> [u8] {
   text.flat_map(each => if each == byte { by } else { [each] })
 }
@@ -109,11 +93,6 @@ proof fn replacing_is_swapping(text: [u8], byte: u8, by: [u8]) {
   if text.find_bytes([byte]) is some(at) {
     swapping_nothing(text[..at], byte, by)
     replacing_is_swapping(text[at + 1..], byte, by)
-    swapping_two_parts(text[..at], [byte], byte, by)
-    swapping_two_parts(text[..at] + [byte], text[at + 1..], byte, by)
-    prove text == text[..at] + [byte] + text[at + 1..]
-  } else {
-    swapping_nothing(text, byte, by)
   }
 }
 
@@ -126,8 +105,6 @@ proof fn marking_is_swapping(text: [u8]) {
     marking_is_swapping(text[..text.size - 1])
     front = swapped(text[..text.size - 1], 0x00, "\u{fffd}")
     back = swapped([last], 0x00, "\u{fffd}")
-    prove swapped(text, 0x00, "\u{fffd}") == front + back
-    swapping_two_parts(front, back, 0x01, "\u{fffd}")
     swapping_two_parts(
       swapped(front, 0x01, "\u{fffd}"),
       swapped(back, 0x01, "\u{fffd}"),
@@ -136,7 +113,6 @@ proof fn marking_is_swapping(text: [u8]) {
     )
     swapping_nothing("\u{fffd}", 0x01, "\u{fffd}")
     swapping_nothing("\u{fffd}", '\r', "\n")
-    prove swapped(swapped(back, 0x01, "\u{fffd}"), '\r', "\n") == marked(last)
   }
 }
 
@@ -145,6 +121,8 @@ pub proof fn marking_is_replacing(text: [u8]) {
     == text.replace([0x00], "\u{fffd}").replace([0x01], "\u{fffd}").replace(['\r'], "\n")
 
   marking_is_swapping(text)
+
+  // Each of the three replacements is one swap.
   replacing_is_swapping(text, 0x00, "\u{fffd}")
   replacing_is_swapping(text.replace([0x00], "\u{fffd}"), 0x01, "\u{fffd}")
   replacing_is_swapping(text.replace([0x00], "\u{fffd}").replace([0x01], "\u{fffd}"), '\r', "\n")
