@@ -21,9 +21,11 @@
 ## Other rules
 **Learning from a session**
 - The bot's nick comes from 001 and its own NICK. Its user name and host come from a whole
-  `nick!user@host` at the end of 001, the prefix of its own lines, 396 and CHGHOST. The latest counts.
+  `nick!user@host` at the end of 001, the prefix of its own lines, 396 and CHGHOST. The latest
+  counts.
 - A change to the bot's user mode `x` makes its host unknown until a later line shows it.
-- Replayed history (a chathistory or ZNC playback batch) teaches nothing about the bot or the server.
+- Replayed history (a chathistory or ZNC playback batch) teaches nothing about the bot or the
+  server.
 - Each 001 starts a new connection, and all that was learned is forgotten.
 - Unless 005 says otherwise, a line has 512 bytes and one recipient, names compare by `rfc1459`, a
   user name has up to 10 bytes after a `~`, and a host up to 64.
@@ -34,7 +36,8 @@
 
 **Encoding**
 - An announcement is sent whole or not at all. It's refused if it has an unknown field, no
-  recipients, a name that can't be a parameter, only spaces and codes for text, or no room on a line.
+  recipients, a name that can't be a parameter, only spaces and codes for text, or no room on a
+  line.
 - Repeated recipients are dropped within an announcement, and the first spelling is used. `#room`
   and `@#room` are different recipients.
 - A group stops growing when it would leave the text less than half of the line, unless the text
