@@ -173,6 +173,9 @@ pub fn encode(announcement: Announcement, bot: Source, rules: Rules) -> List<Lin
     }
 
     lines.append(added)
+
+    // This is the line that the group is on.
+    prove lines[before.size].to == group
   }
 
   lines
