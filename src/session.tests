@@ -72,6 +72,18 @@ test "a replayed greeting teaches nothing either" {
   expect after(opening[..] + [replayed]) == after(opening)
 }
 
+test "an old message of the bot's, replayed with no batch, doesn't shorten its prefix" {
+  session = after([
+    welcome,
+    ":bot!u@bots.example.org JOIN #room",
+    ":s NOTICE #room :Replaying up to 10 lines of pre-join history",
+    ":bot!u@old PRIVMSG #room :Yesterday's news",
+  ])
+
+  bot = session.bot else panic("the bot has been welcomed")
+  expect prefix_size(bot, session.rules) >= ":bot!u@bots.example.org ".size
+}
+
 test "a new connection starts afresh" {
   first = [welcome, ":s 005 bot LINELEN=1024 :are supported", ":bot!u@h JOIN #room"]
   expect after(first).rules.line_limit == 1024
