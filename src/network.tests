@@ -21,6 +21,12 @@ pub table Host | text: Str {
   longest      | "a-name.that-takes-all-of.the-sixty-four-bytes.it-may.example.org"
 }
 
+pub table Speech | text: Str {
+  privmsg        | "PRIVMSG #room :hi"
+  notice         | "NOTICE #room :hi"
+  tags_only      | "TAGMSG #room"
+}
+
 pub type Welcome = plain | with_nick | with_prefix | with_mail_address
 pub type LineLimit = Int where 190 <= it <= 300
 pub type MaxTargets = Int where 1 <= it <= 4
@@ -39,6 +45,8 @@ pub type Event =
   | change_host(User, Host)
   | hide_host(Host)
   | set_other_modes
+  | echo(Speech)
+  | unmarked_replay(User, Host, Speech)
   | stranger(Nick, Deed)
 
 pub type Deed = join | rename | change_host | set_mode | forge
@@ -116,6 +124,13 @@ fn Network.announce(edit self, event: Event) -> List<Text> {
       ["{from_me} MODE {me} :+ix"]
     }
     :set_other_modes => [":{me} MODE {me} :+iw", ":s MODE {me} +s +x", ":s MODE #room +x {me}"]
+    :echo(speech) => ["{from_me} {speech.text}"]
+    // To the bot, this could as well be an echo that shows a new address.
+    :unmarked_replay(user, host, speech) => {
+      if user != @user { @has_shown_user = false }
+      if host != @host { @has_shown_host = false }
+      [":{me}!{user.text}@{host.text} {speech.text}"]
+    }
     :stranger(nick, deed) => if @is_same(nick, @nick) { [] } else { [@by_stranger(nick, deed)] }
   }
 }

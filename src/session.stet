@@ -37,7 +37,11 @@ spec fn is_true_of(bot: Source?, real: Prefix) -> Bool {
 // `now`.
 spec fn could_report(line: Message, was: Prefix, now: Prefix, mapping: CaseMapping) -> Bool {
   is_own = line.source is some(source) and mapping.is_same(was.nick, source.name)
+
+  // A message may be history that has no batch to mark it, and then its prefix is an old one.
+  may_be_old = line.command == "PRIVMSG" or line.command == "NOTICE" or line.command == "TAGMSG"
   if is_own
+      and not may_be_old
       and line.source is some(source)
       and not is_true_of(Source { ..source, name: was.nick }, was) {
     return false
