@@ -21,8 +21,10 @@
 ## Other rules
 **Learning from a session**
 - The bot's nick comes from 001 and its own NICK. Its user name and host come from a whole
-  `nick!user@host` at the end of 001, the prefix of its own lines, 396 and CHGHOST. The latest
-  counts.
+  `nick!user@host` at the end of 001, the prefix of its own lines other than messages, 396 and
+  CHGHOST. The latest counts.
+- A message (PRIVMSG, NOTICE or TAGMSG) with the bot's nick may be old, even outside a batch. If it
+  shows another user name or host than the known one, that part becomes unknown.
 - A change to the bot's user mode `x` makes its host unknown until a later line shows it.
 - Replayed history (a chathistory or ZNC playback batch) teaches nothing about the bot or the
   server.

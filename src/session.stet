@@ -138,7 +138,11 @@ fn Session.learn_identity(edit self, line: Message) {
   var is_from_bot = false
   if line.source is some(source) and @is_bot(source.name) {
     is_from_bot = true
-    @set_address(source.user, source.host)
+    if line.command is "PRIVMSG" | "NOTICE" | "TAGMSG" {
+      @doubt_address(source)
+    } else {
+      @set_address(source.user, source.host)
+    }
   }
 
   match (line.command[..], line.params[..]) {
@@ -161,6 +165,14 @@ fn Session.set_address(edit self, user: Str?, host: Str?) {
   edit bot = @bot else return
   if user is some(known) { bot.user = known }
   if host is some(known) { bot.host = known }
+}
+
+// A message from the bot is an echo, or else history that has no batch. If its address isn't the
+// known one, either of the two could be out of date.
+fn Session.doubt_address(edit self, shown: Source) {
+  edit bot = @bot else return
+  if shown.user is not none and shown.user != bot.user { bot.user = none }
+  if shown.host is not none and shown.host != bot.host { bot.host = none }
 }
 
 // The most bytes that the server may put in front of the bot's lines as it relays them.
