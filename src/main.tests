@@ -42,6 +42,15 @@ test "what can't be understood in a session is reported and passed over" with sc
   })
 }
 
+test "a session that's cut off in the bot's new host is reported" with scenarios {
+  with_tool(() => {
+    result = run_command("status -", input: ":s 001 bot :Hi\r\n:s 396 bot clo")
+    expect result.exit_code == 0 and result.stdout.contains("host: clo\n")
+    expect result.stderr
+      == "linebudget: -:2: believed a last line that has no ending, and may be cut short\n"
+  })
+}
+
 test "a session has to exist and have a welcome" with scenarios {
   with_tool(() => {
     expect run_command("status x")
