@@ -1,7 +1,7 @@
 // These tests run the real main on a simulated machine.
 import server/scenarios { CommandResult, run_command }
 import ./client { Atom }
-import ./network { Connection, LineLimit, MaxTargets, Network, Nick, Step }
+import ./network { Connection, Event, LineLimit, MaxTargets, Network, Nick, Step }
 
 const session_log = """
   :irc.example 001 bot :Welcome to the network
@@ -12,6 +12,8 @@ const session_log = """
 fn with_tool(scene: fn()) {
   scenarios.run(main, autostart: false, files: [("session", session_log)], scene)
 }
+
+fn log_of(lines: [Text]) -> Text { lines.map(line => "{line}\r\n").join("") }
 
 test "status shows what was learned" with scenarios {
   expected = """
@@ -48,6 +50,24 @@ test "a session that's cut off in the bot's new host is reported" with scenarios
     expect result.exit_code == 0 and result.stdout.contains("host: clo\n")
     expect result.stderr
       == "linebudget: -:2: believed a last line that has no ending, and may be cut short\n"
+  })
+}
+
+test "wherever a session is cut, what's learned is what its whole lines say, or there's a warning" (
+  first: Connection,
+  steps: List<Step>,
+  last: Event,
+  missing: u8,
+) with scenarios {
+  var real = Network {}, lines = List<Text>()
+  for step in [Step.live(:connect(first))] + steps + [:live(last)] { lines.append(real.run(step)) }
+
+  unfinished = lines.pop() else panic("a connection has several lines")
+  whole = log_of(lines)
+  cut = whole + unfinished.first_bytes(unfinished.size - Int(missing) % unfinished.size)
+  with_tool(() => {
+    result = run_command("status -", input: cut)
+    expect result.stderr != "" or result == run_command("status -", input: whole)
   })
 }
 
