@@ -32,6 +32,7 @@ Options is cli.Cli { command as "COMMAND" }
 const some_skipped: u8 = 1
 const cannot_run: u8 = 2
 
+const byte_order_mark = "\u{feff}"
 const not_a_message = "ignored a line that isn't an IRC message"
 
 data NoWelcome {}
@@ -51,21 +52,36 @@ fn print_lines(lines: [Text]) {
   io.with_stdout(add => for line in lines { add("{line}\n") })
 }
 
-// Passes each line that isn't blank to `handle`, with its number.
-fn each_line<E>(path: Path?, handle: fn(Int, [u8]) fails E | io.Error) {
-  var line_number = 0
-  io.reader_or_stdin(path).each_line(line => {
+// Passes each line that isn't blank to `handle`, with its number and whether it had an ending.
+fn each_line<E>(path: Path?, handle: fn(Int, [u8], Bool) fails E | io.Error) {
+  var input = io.reader_or_stdin(path), line_number = 0
+  loop {
+    start = input.position()
+    raw = input.read_until('\n') else return
+    has_ending = input.position() - start > raw.size
     line_number += 1
-    if not line.trim().is_empty() { handle(line_number, line) }
-  })
+
+    unmarked = if start == 0 { raw.strip_prefix(byte_order_mark) else raw } else { raw }
+    line = unmarked.strip_suffix("\r") else unmarked
+    if not line.trim().is_empty() { handle(line_number, line, has_ending) }
+  }
 }
 
 // Returns the bot and the server's rules as they are at the end of the session.
 fn read_session(file: cli.FileOrDash) -> (Source, Rules) {
   var learned = Session.new()
-  each_line(file.path(), (line_number, line) => {
+  each_line(file.path(), (line_number, line, has_ending) => {
     parsed = message.parse(line) catch message.NotAMessage {} {
       return warn(file.text(), line_number, not_a_message)
+    }
+
+    // The bot may still be writing this line.
+    if not has_ending and learned.would_learn_from(parsed) {
+      warn(
+        file.text(),
+        line_number,
+        "believed a last line that has no ending, and may be cut short",
+      )
     }
 
     for token in learned.learn(parsed) {
@@ -97,7 +113,7 @@ fn encode_queue(session_file: cli.FileOrDash, queue: cli.FileOrDash?) -> u8 {
 
   (bot, rules) = read_session(session_file)
   var exit_code: u8 = 0
-  each_line(queue_path, (line_number, entry) => {
+  each_line(queue_path, (line_number, entry, _) => {
     lines = encoding.encode(json.decode_strict<Announcement>(entry), bot, rules) catch e {
       reason = match e {
         // To the JSON reader, every entry is on line 1.
@@ -119,7 +135,7 @@ fn decode_log(log: cli.FileOrDash?, options: DecodeOptions) -> u8 {
   claim never uses Stdout except [print_lines]
 
   var conversations = Transcript.new(options.tags), exit_code: u8 = 0
-  each_line(log?.path(), (line_number, line) => {
+  each_line(log?.path(), (line_number, line, _) => {
     conversations.add(message.parse(line)) catch _ {
       exit_code = some_skipped
       warn(log?.text() else "-", line_number, not_a_message)

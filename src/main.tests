@@ -7,6 +7,7 @@ const session_log = """
   :irc.example 001 bot :Welcome to the network
   :irc.example 005 bot LINELEN=100 TARGMAX=PRIVMSG:2,NOTICE: :are supported
   :bot!~b@example.org NICK :herald
+
   """
 
 fn with_tool(scene: fn()) {
@@ -50,6 +51,13 @@ test "a session that's cut off in the bot's new host is reported" with scenarios
     expect result.exit_code == 0 and result.stdout.contains("host: clo\n")
     expect result.stderr
       == "linebudget: -:2: believed a last line that has no ending, and may be cut short\n"
+  })
+}
+
+test "a byte-order mark, and a missing ending that can't matter, are passed over" with scenarios {
+  with_tool(() => {
+    expect run_command("status -", input: "\u{feff}{session_log}PING :irc.exa")
+      == run_command("status session")
   })
 }
 
@@ -118,7 +126,7 @@ test "whatever the session, a queue reaches just its recipients, whole and once"
     json.encode(Announcement { to: nicks.map(nick => nick.text), text })
   })
 
-  scenarios.run(main, autostart: false, files: [("session", log.join("\r\n"))], () => {
+  scenarios.run(main, autostart: false, files: [("session", log_of(log))], () => {
     result = run_command("encode session", input: entries.join("\n"))
     expect result.exit_code == 0 and result.stderr == ""
     for nick in Nick.all {
@@ -211,7 +219,7 @@ test "decode reads what encode writes" with scenarios {
   queue = `{"to": ["#a", "ann"], "text": "\u0002waves", "kind": "action"}`
   with_tool(() => {
     lines = run_command("encode session", input: queue).stdout
-    expect run_command("decode", input: session_log + "\n" + lines)
+    expect run_command("decode", input: session_log + lines)
       == CommandResult { stdout: "== #a ==\n* herald waves\n\n== ann ==\n* herald waves\n" }
   })
 }

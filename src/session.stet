@@ -101,6 +101,13 @@ pub fn Session.learn(edit self, line: Message) -> List<Text> {
   []
 }
 
+// True if the line would change what's known of the bot or the server's rules.
+pub fn Session.would_learn_from(self, line: Message) -> Bool {
+  var later = copy self
+  _ = later.learn(line)
+  later.bot != @bot or later.rules != @rules
+}
+
 // A log may span several connections, and nothing carries over from one to the next.
 fn Session.start_connection(edit self, params: [Text]) {
   [nick, ..] = params else return
