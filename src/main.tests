@@ -79,6 +79,13 @@ test "wherever a session is cut, what's learned is what its whole lines say, or 
   })
 }
 
+test "nick changes are followed in a log whose lines end in CR CR LF" with scenarios {
+  log = ":s 001 bot :Hi\r\r\n:bot!u@h NICK :b2\r\r\n:b2!u@h NICK :herald\r\r\n"
+  with_tool(() => {
+    expect run_command("status -", input: log).stdout.starts_with("nick: herald\n")
+  })
+}
+
 test "a session has to exist and have a welcome" with scenarios {
   with_tool(() => {
     expect run_command("status x")
