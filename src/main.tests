@@ -86,6 +86,18 @@ test "nick changes are followed in a log whose lines end in CR CR LF" with scena
   })
 }
 
+test "how a log's lines end makes no difference" (first: Connection, steps: List<Step>)
+    with scenarios {
+  var real = Network {}, lines = List<Text>()
+  for step in [Step.live(:connect(first))] + steps { lines.append(real.run(step)) }
+
+  command = each("status -", "decode")
+  other = log_of(lines).replace("\r\n", each("\n", "\r\r\n"))
+  with_tool(() => {
+    expect run_command(command, input: other) == run_command(command, input: log_of(lines))
+  })
+}
+
 test "a session has to exist and have a welcome" with scenarios {
   with_tool(() => {
     expect run_command("status x")
