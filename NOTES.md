@@ -34,7 +34,8 @@
 - TARGMAX overrides MAXTARGETS, and UTF8MAPPING overrides CASEMAPPING.
 - A session's line that isn't IRC, or a 005 value that isn't understood, is ignored with a warning.
   That doesn't change the exit code of `encode` or `status`.
-- An incoming byte that isn't UTF-8 is read as Latin-1.
+- An incoming byte that isn't UTF-8 is read as Latin-1. A line ends at an LF, and any CRs just
+  before that are part of the ending.
 - A last line with no ending counts as whole. In a session, there's a warning if it changes what's
   known, since it may be cut short.
 

@@ -62,7 +62,7 @@ fn each_line<E>(path: Path?, handle: fn(Int, [u8], Bool) fails E | io.Error) {
     line_number += 1
 
     unmarked = if start == 0 { raw.strip_prefix(byte_order_mark) else raw } else { raw }
-    line = unmarked.strip_suffix("\r") else unmarked
+    line = unmarked.trim_end_chars("\r")  // A log that's saved in text mode may have two.
     if not line.trim().is_empty() { handle(line_number, line, has_ending) }
   }
 }
