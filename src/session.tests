@@ -50,6 +50,21 @@ test "host changes are followed" {
   expect mask_after([welcome, join, ":bot!u@h MODE #room +x"]) == "bot!u@h"
 }
 
+test "a missing nick, user name or host isn't believed" {
+  joined = [welcome, ":bot!u@h JOIN #room"]
+  no_host = each(
+    ":s 396 bot :",
+    ":s 396 bot :is now your host",
+    ":s 396 bot u@ :is now your host",
+    ":bot!u@h CHGHOST u :",
+  )
+
+  expect mask_after(joined[..] + [no_host]) == "bot!u@?"
+  expect mask_after(joined[..] + [":s 396 bot @cloak :is now your host"]) == "bot!?@cloak"
+  expect mask_after(joined[..] + [":bot!u@h NICK :"]) == "bot!u@h"
+  expect mask_after(joined[..] + [each(":s 001", ":s 001 :", ":s 001 :Hi there")]) == "nobody"
+}
+
 test "replayed history teaches nothing" {
   history = [
     welcome,
