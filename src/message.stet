@@ -1,7 +1,10 @@
 // Parses one line of the IRC protocol, with its IRCv3 tags.
 
+// What could be a nick, a user name or a host. A prefix with anything else would fall apart.
+pub type Word = Text where not it.is_empty() and not it.has(' ')
+
 // Who sent a message: nick!user@host for a client, or just a name for a server.
-pub data Source { name: Text, user: Text? = none, host: Text? = none }
+pub data Source { name: Text, user: Word? = none, host: Word? = none }
 
 pub data Message {
   tags: Map<Text, Text> = Map(),
@@ -15,7 +18,7 @@ pub data NotAMessage {}
 pub fn Source.parse(mask: Str) -> Source {
   (before_host, host) = mask.cut('@')
   (name, user) = before_host.cut('!')
-  Source { name, user: unless_empty(user), host: unless_empty(host) }
+  Source { name, user: Word.of(user else ""), host: Word.of(host else "") }
 }
 
 // Takes a line without its ending.
@@ -98,8 +101,4 @@ fn escaped_char(letter: Char) -> Char {
     'n' => '\n'
     else => letter
   }
-}
-
-fn unless_empty(part: Str?) -> Text? {
-  if part is some(text) and not text.is_empty() { text } else { none }
 }

@@ -1,5 +1,5 @@
 // What a session's incoming lines reveal about the bot and its server.
-import ./message { Message, Source }
+import ./message { Message, Source, Word }
 import ./names { CaseMapping }
 import ./server { Rules }
 
@@ -8,6 +8,7 @@ pub type Session {
   pub readonly bot: Source? = none,  // None until the server has welcomed the bot.
   history_batches: Set<Text> = Set(),
 }
+  claim if @bot is some(bot) { Word.of(bot.name) is not none }
 
 // Batches that replay the past, when the bot's nick or host may have been someone else's.
 const history_batch_types: List<Text> = ["chathistory", "draft/chathistory", "znc.in/playback"]
