@@ -25,6 +25,8 @@
   CHGHOST. The latest counts.
 - A message (PRIVMSG, NOTICE or TAGMSG) with the bot's nick may be old, even outside a batch. If it
   shows another user name or host than the known one, that part becomes unknown.
+- A new user name or host that's empty or has a space makes that part unknown. A NICK to such a
+  name is ignored, and a 001 with one leaves the bot unwelcomed.
 - A change to the bot's user mode `x` makes its host unknown until a later line shows it.
 - Replayed history (a chathistory or ZNC playback batch) teaches nothing about the bot or the
   server.

@@ -49,7 +49,7 @@ spec fn could_report(line: Message, was: Prefix, now: Prefix, mapping: CaseMappi
   }
 
   params = line.params
-  if line.command == "NICK" and is_own and params.size >= 1 {
+  if line.command == "NICK" and is_own and params.size >= 1 and Word.of(params[0]) is not none {
     now == Prefix { ..was, nick: params[0] }
   } else if line.command == "CHGHOST" and is_own and params.size >= 2 {
     now == Prefix { ..was, user: params[0], host: params[1] }
@@ -86,7 +86,10 @@ pub fn Session.learn(edit self, line: Message) -> List<Text> {
 
   // A welcome gives the nick, and brings back the default rules. Only a 005 changes them otherwise.
   claim if line.command == "001" and line.params.size >= 1 and not (old self).is_history(line) {
-    @bot is some(bot) and bot.name == line.params[0] and @rules == Rules {}
+    @rules == Rules {} and match Word.of(line.params[0]) {
+      some(nick) => @bot is some(bot) and bot.name == nick
+      none => @bot is none
+    }
   }
 
   claim if line.command != "001" and line.command != "005" { identical(@rules, old @rules) }
@@ -111,8 +114,9 @@ pub fn Session.would_learn_from(self, line: Message) -> Bool {
 
 // A log may span several connections, and nothing carries over from one to the next.
 fn Session.start_connection(edit self, params: [Text]) {
-  [nick, ..] = params else return
-  self = Session { bot: Source { name: nick } }
+  self = Session {}
+  nick = Word.of(params.first() else "") else return
+  @bot = Source { name: nick }
 
   // Many servers end their welcome with the bot's whole prefix. Part of one may be a mail address.
   [_, .., welcome] = params else return
@@ -154,7 +158,9 @@ fn Session.learn_identity(edit self, line: Message) {
   }
 
   match (line.command[..], line.params[..]) {
-    ("NICK", [nick, ..]) if is_from_bot => if edit @bot is some(bot) { bot.name = nick }
+    ("NICK", [nick, ..]) if is_from_bot => {
+      if Word.of(nick) is some(name) and edit @bot is some(bot) { bot.name = name }
+    }
     ("CHGHOST", [user, host, ..]) if is_from_bot => @set_address(user, host)
     ("396", [_, address, ..]) => match address.cut('@') {
       (user, some(host)) => @set_address(user, host)
@@ -168,11 +174,11 @@ fn Session.learn_identity(edit self, line: Message) {
   }
 }
 
-// A part that's none stays as it was.
+// A part that's none stays as it was, and one that's malformed becomes unknown.
 fn Session.set_address(edit self, user: Str?, host: Str?) {
   edit bot = @bot else return
-  if user is some(known) { bot.user = known }
-  if host is some(known) { bot.host = known }
+  if user is some(given) { bot.user = Word.of(given) }
+  if host is some(given) { bot.host = Word.of(given) }
 }
 
 // A message from the bot is an echo, or else history that has no batch. If its address isn't the
