@@ -43,6 +43,15 @@ test "lines that would show nothing are left out, but their codes count" {
   expect split("abcd\u{f}", 4) == ["abcd"]
 }
 
+test "a line of spaces is sent if they can be seen" {
+  flag = "Flag:\n\u{3}1,1   \n\u{3}4,4   \u{f}\nend"
+  expect split(flag, 50) == ["Flag:", "\u{3}1,1   ", "\u{3}01,01\u{3}4,4   \u{f}", "end"]
+
+  rule = each("\u{16}", "\u{1e}", "\u{1f}")
+  expect split("{rule}   ", 3) == ["{rule}  ", "{rule} "]
+  expect split(each("\u{3}4  ", "\u{3}4,99  ", "\u{1d}  ", " \u{1f}\u{1f} \u{16}"), 50).is_empty()
+}
+
 test "a joiner that lands on a line by itself is kept" {
   expect split("👩‍💻", 4) == ["👩", "\u{200d}", "💻"]
 }
