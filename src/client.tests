@@ -65,7 +65,7 @@ pub fn shown(text: Str) -> List<(Char, Pen)> {
 }
 
 // True if the lines show the message from start to end, each with a stretch of one of the message's
-// own lines. Blanks may be missing between two lines, but never within one.
+// own lines. What can't be seen may be missing between two lines, but never within one.
 pub fn shows_whole(lines: [Text], message: Str) -> Bool {
   whole = shown(message)
   var done = 0
@@ -82,7 +82,14 @@ pub fn shows_whole(lines: [Text], message: Str) -> Bool {
 }
 
 fn leading_blanks(cells: [(Char, Pen)]) -> Int {
-  cells.find_where(((char, _)) => char is not ' ' | '\n') else cells.size
+  cells.find_where(((char, pen)) => is_visible(char, pen)) else cells.size
+}
+
+// A space is seen if it's reversed, struck through or underlined, or isn't on the default color.
+fn is_visible(char: Char, pen: Pen) -> Bool {
+  if char != ' ' { return char != '\n' }
+  pen.toggles.any(toggle => toggle is '\u{16}' | '\u{1e}' | '\u{1f}')
+    or pen.background is not "" | "99"
 }
 
 test "the model tells a whole message from a damaged one" {
@@ -92,6 +99,7 @@ test "the model tells a whole message from a damaged one" {
   expect not shows_whole(["a ", " b"], "a b")
   expect not shows_whole(["a", "a"], "a")
   expect not shows_whole(["a", " "], "a ")
+  expect not shows_whole(["a"], each("a\n\u{3}4,4 ", "a\u{1f} "))
 }
 
 // The words that a reader sees.
