@@ -43,8 +43,7 @@
 
 **Encoding**
 - An announcement is sent whole or not at all. It's refused if it has an unknown field, no
-  recipients, a name that can't be a parameter, only spaces and codes for text, or no room on a
-  line.
+  recipients, a name that can't be a parameter, nothing visible for text, or no room on a line.
 - Repeated recipients are dropped within an announcement, and the first spelling is used. `#room`
   and `@#room` are different recipients.
 - A group stops growing when it would leave the text less than half of the line, unless the text
@@ -52,7 +51,9 @@
 - A line breaks after a space, which stays on that line. A word that's longer than a line is cut
   between graphemes, or between characters if one grapheme is too long. A code is never cut.
 - CR and LF in the text start a new line, and formatting carries over. NUL and the CTCP byte (0x01)
-  become U+FFFD. A line that would have only spaces and codes isn't sent.
+  become U+FFFD.
+- A line that would have only spaces and codes isn't sent, unless a space can be seen: it has a
+  background color, or is reversed, underlined or struck through.
 
 **Decoding**
 - Messages, notices, CTCP, joins, parts, kicks and topics are shown. A nick change or a quit is

@@ -1,13 +1,13 @@
 // IRC's formatting codes, and the style that they leave in effect.
 import ./reading
 
-table Toggle    | byte: Ascii {
-  bold          | 0x02
-  monospace     | 0x11
-  reversed      | 0x16
-  italic        | 0x1d
-  strikethrough | 0x1e
-  underline     | 0x1f
+table Toggle    | byte: Ascii | shows_spaces: Bool {
+  bold          | 0x02        | false
+  monospace     | 0x11        | false
+  reversed      | 0x16        | true
+  italic        | 0x1d        | false
+  strikethrough | 0x1e        | true
+  underline     | 0x1f        | true
 }
 
 const palette_byte: Ascii = 0x03
@@ -17,6 +17,8 @@ const reset_byte: Ascii = 0x0f
 type PaletteIndex = Int where 0 <= it <= 99
 type Rgb = Int where 0 <= it <= 0xff_ffff
 type Color = palette(PaletteIndex) | rgb(Rgb)
+
+const default_color: Color = :palette(99)
 
 // No code can set a background without a foreground.
 data Colors { foreground: Color, background: Color? }
@@ -116,6 +118,22 @@ fn Style.apply(edit self, effect: Effect) {
     :clear_colors => @colors = none
     :reset => self = Style {}
   }
+}
+
+// True if a line with this text has a space that can be seen, as in a bar or a picture.
+pub fn has_visible_space(text: Str) -> Bool {
+  var style = Style.plain()
+  for index, stretch in text.split(' ').list() {
+    if index > 0 and style.shows_spaces() { return true }
+    style.follow(stretch)
+  }
+
+  false
+}
+
+fn Style.shows_spaces(self) -> Bool {
+  (@colors?.background else default_color) != default_color
+    or Toggle.all.any(toggle => toggle.shows_spaces and @is_on[Int(toggle)])
 }
 
 // An RGB pair, a palette foreground and all six toggles.

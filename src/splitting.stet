@@ -21,7 +21,7 @@ pub spec fn is_inert(text: [u8]) -> Bool {
   }
 }
 
-// Returns the text of each line, and leaves out those with only spaces and codes.
+// Returns the text of each line, and leaves out those with nothing to see.
 pub fn split(message: Str, room: Int) -> List<Text> {
   claim if succeeds {
     every part in result { 1 <= part.size <= room and is_inert(part) }
@@ -43,7 +43,7 @@ pub fn split(message: Str, room: Int) -> List<Text> {
       invariant done == before + pieces[..index].flat_map(each => reading.plain(each.body))
       invariant reading.shows_whole(parts, done)
 
-      if has_content(piece.body) {
+      if has_content(piece.body) or formatting.has_visible_space(piece.opening + piece.body) {
         proof reading.line_is_shown(parts, done, piece.opening + piece.body)
         parts.push(piece.opening + piece.body)
       } else {
