@@ -102,6 +102,24 @@ test "a nick change or a quit shows where that person still is" {
     ]
 }
 
+test "a quit in one channel's history doesn't show in another, or hide a later quit" {
+  expect decoded([
+    ":ann JOIN #a",
+    ":s BATCH +1 chathistory #b",
+    "@batch=1 :ann QUIT :long ago",
+    ":s BATCH -1",
+    ":ann QUIT :just now",
+  ])
+    == [
+      "== #a ==",
+      "-- ann joined",
+      "-- ann quit (just now)",
+      "",
+      "== #b ==",
+      "-- ann quit (long ago)",
+    ]
+}
+
 test "a line that lacks a parameter is refused" {
   line = each("PRIVMSG #a", "NOTICE", "JOIN", "KICK #a", "TOPIC #a", "NICK")
   expect decoded([":ann {line}"]) fails Incomplete {}
