@@ -120,6 +120,42 @@ test "a quit in one channel's history doesn't show in another, or hide a later q
     ]
 }
 
+type Deed = join | speak | part | kick | rename | quit
+data Happening { is_by_ann: Bool, deed: Deed, is_in_a: Bool, is_replayed: Bool }
+
+fn Happening.lines(self) -> List<Text> {
+  (nick, other) = if @is_by_ann { ("ann", "bob") } else { ("bob", "ann") }
+  channel = if @is_in_a { "#a" } else { "#b" }
+  line = match @deed {
+    :join => ":{nick} JOIN {channel}"
+    :speak => ":{nick} PRIVMSG {channel} :hi"
+    :part => ":{nick} PART {channel}"
+    :kick => ":{nick} KICK {channel} {other}"
+    :rename => ":{nick} NICK {other}"
+    :quit => ":{nick} QUIT"
+  }
+
+  if not @is_replayed { return [line] }
+  ["BATCH +1 chathistory {channel}", "@batch=1;time=2020-01-01T00:00:00Z {line}", "BATCH -1"]
+}
+
+fn both_channels(happenings: [Happening]) -> List<Text> {
+  lines = happenings.flat_map(happening => happening.lines())
+  decoded([":op JOIN #a", ":op JOIN #b"][..] + lines.map(line => line[..]))
+}
+
+test "history shows once, in its own channel, and changes nothing else" (all: List<Happening>) {
+  shown = both_channels(all)
+  expect shown.filter(line => not line.starts_with("[2020"))
+    == both_channels(all.filter(happening => not happening.is_replayed))
+
+  gap = shown.find("") else panic("there are two conversations")
+  is_in_a = each(true, false)
+  conversation = if is_in_a { shown[..gap] } else { shown[gap..] }
+  expect conversation.count(line => line.starts_with("[2020"))
+    == all.count(happening => happening.is_replayed and happening.is_in_a == is_in_a)
+}
+
 test "a line that lacks a parameter is refused" {
   line = each("PRIVMSG #a", "NOTICE", "JOIN", "KICK #a", "TOPIC #a", "NICK")
   expect decoded([":ann {line}"]) fails Incomplete {}
