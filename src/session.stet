@@ -5,8 +5,8 @@ import ./server { Rules }
 
 pub type Session {
   pub readonly rules: Rules = Rules {},
-  pub readonly bot: Source? = none,  // None until the server has welcomed the bot.
-  history_batches: Set<Text> = Set(),
+  pub readonly bot: Source? = none,          // None until the server has welcomed the bot.
+  history_batches: Map<Text, Text> = Map(),  // The channel or nick that each open one replays.
 }
   claim if @bot is some(bot) { Word.of(bot.name) is not none }
 
@@ -19,8 +19,11 @@ pub fn Session.is_bot(self, nick: Str) -> Bool {
   @bot is some(bot) and @rules.name_rule().is_same(bot.name, nick)
 }
 
-pub fn Session.is_history(self, line: Message) -> Bool {
-  line.tags.get("batch") is some(batch) and @history_batches.has(batch)
+pub fn Session.is_history(self, line: Message) -> Bool { @replayed_from(line) is not none }
+
+// The channel or nick whose history has this line, or none if the line is live.
+pub fn Session.replayed_from(self, line: Message) -> Text? {
+  @history_batches.get(try line.tags.get("batch"))
 }
 
 // The prefix that the server really puts on the bot's lines.
@@ -140,9 +143,11 @@ fn Session.track_batch(edit self, line: Message) {
   [marked_id, ..] = line.params else return
   if marked_id.strip_prefix("-") is some(id) { _ = @history_batches.swap_remove(id) }
 
-  opens_history = line.params.get(1) is some(kind) and history_batch_types.has(kind)
-  if marked_id.strip_prefix("+") is some(id) and (opens_history or @is_history(line)) {
-    @history_batches.add(id)
+  id = marked_id.strip_prefix("+") else return
+  if line.params.get(1) is some(kind) and history_batch_types.has(kind) {
+    @history_batches[id] = line.params.get(2) else "*"
+  } else if @replayed_from(line) is some(target) {
+    @history_batches[id] = target
   }
 }
 

@@ -15,7 +15,7 @@ pub type Transcript {
   session: Session = Session.new(),
   joiner: Joiner = Joiner.new(),
   conversations: Map<Key, Conversation> = Map(),
-  // The conversations that each nick was last seen in. A QUIT or a NICK doesn't name any.
+  // The conversations that each nick was last seen in, live. A QUIT or a NICK doesn't name any.
   whereabouts: Map<Key, Set<Key>> = Map(),
 }
 
@@ -84,7 +84,7 @@ fn Transcript.add_channel_event(edit self, line: Message) {
   }
 
   @record(channel, line, "-- {actor} {event}")
-  if leaver is some(nick) { @note_absence(nick, channel) }
+  if leaver is some(nick) and not @session.is_history(line) { @note_absence(nick, channel) }
 }
 
 fn Transcript.add_user_event(edit self, line: Message) {
@@ -92,6 +92,10 @@ fn Transcript.add_user_event(edit self, line: Message) {
   var new_nick: Text? = none
   if line.command == "NICK" { new_nick = line.params.first() else fail Incomplete {} }
   event = if new_nick is some(nick) { "is now {nick}" } else { "quit{reason(line.params)}" }
+
+  if @session.replayed_from(line) is some(title) {
+    return @record(title, line, "-- {actor} {event}")
+  }
 
   places = @whereabouts.swap_remove(@key(actor)) else return
   entry = @entry(line, "-- {actor} {event}")
@@ -137,7 +141,9 @@ fn Transcript.record(edit self, title: Str, line: Message, description: Str) {
   place = @key(title)
   entry = @entry(line, description)
   @conversations.get_or_insert(place, Conversation { title }).entries.push(entry)
-  @whereabouts.get_or_insert(@key(@speaker(line)), Set()).add(place)
+  if not @session.is_history(line) {
+    @whereabouts.get_or_insert(@key(@speaker(line)), Set()).add(place)
+  }
 }
 
 fn Transcript.entry(self, line: Message, description: Str) -> Text {
