@@ -184,6 +184,16 @@ test "a batch that never closes isn't lost" {
   expect entries(batch + batch + ["BATCH -7"]) == joined_batch + joined_batch
 }
 
+test "a batch that a lost connection cut off keeps its place" {
+  expect decoded([
+    welcome,
+    ":ann BATCH +1 draft/multiline bot",
+    "@batch=1 :ann PRIVMSG bot :first",
+    ":irc.example 001 bot_ :Welcome",
+    ":ann PRIVMSG bot_ :second",
+  ]) == ["== ann ==", "<ann> first", "<ann> second"]
+}
+
 test "a line outside a batch is never joined to another" {
   expect entries([":ann PRIVMSG #a :x", "@batch=9;draft/multiline-concat :bob PRIVMSG #a :y"])
     == ["<ann> x", "<bob> y"]
