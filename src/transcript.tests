@@ -219,3 +219,12 @@ test "in any order, nothing that's said is lost or unsafe to print" (samples: Li
   expect text.count("§") == samples.count(sample => sample.line.contains("§"))
   expect not text.char_list().any(char => char.is_unsafe_to_print())
 }
+
+test "losing the connection is the same as closing its batch first" (
+  earlier: List<Sample>,
+  later: List<Sample>,
+) {
+  before = earlier.map(sample => sample.line)
+  after = [welcome][..] + later.map(sample => sample.line)
+  expect decoded(before + after) == decoded(before + [Sample.close.line] + after)
+}
