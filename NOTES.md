@@ -60,6 +60,7 @@
   shown where that person has been seen and hasn't left. Other commands are left out.
 - A replayed nick change or quit is shown only in the conversation whose history it's in. Nobody
   counts as seen, or as having left, because of a replay.
+- A multiline batch that never closes is shown where its connection ends.
 - A line with no prefix is taken to be the bot's own, so the encoder's output can be decoded.
 - A private conversation is named for the other party, or for both if neither is known as the bot.
 - A `time` tag that isn't valid is ignored. A tab becomes a space, and other control characters and

@@ -17,7 +17,7 @@ pub fn Joiner.new() -> Joiner { Joiner {} }
 pub fn Joiner.add(edit self, take line: Message) -> List<Message> {
   match (line.command[..], line.params[..]) {
     ("BATCH", [marked_id, "draft/multiline", ..]) if marked_id.starts_with("+") => {
-      // If the connection was lost, an earlier batch with this id may never have closed.
+      // If the log has a gap, an earlier batch with this id may never have closed.
       abandoned = @close(marked_id[1..])
       @open[marked_id[1..]] = Batch { tags: line.tags }
       return abandoned
@@ -33,10 +33,11 @@ pub fn Joiner.add(edit self, take line: Message) -> List<Message> {
   [line]
 }
 
-// Returns the lines of any batches that never closed.
-pub fn Joiner.finish(self) -> List<Message> {
+// Returns the lines of all the batches that are still open.
+pub fn Joiner.close_all(edit self) -> List<Message> {
   var lines = List<Message>()
   for _, batch in @open { lines.extend(batch.lines) }
+  @open.clear()
   lines
 }
 

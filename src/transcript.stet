@@ -25,8 +25,17 @@ pub data Incomplete {}
 pub fn Transcript.new(shows_tags: Bool) -> Transcript { Transcript { shows_tags } }
 
 pub fn Transcript.add(edit self, line: Message) {
+  if line.command == "001" and not @session.is_history(line) { @end_connection() }
+
   _ = @session.learn(line)  // Most of the server's limits don't matter to a reader.
   for whole in @joiner.add(line) { @add_whole(whole) }
+}
+
+// A batch that's still open will never close now.
+fn Transcript.end_connection(edit self) {
+  for line in @joiner.close_all() {
+    @add_whole(line) catch Incomplete {} { panic("a batch holds only lines that have their text") }
+  }
 }
 
 fn Transcript.add_whole(edit self, line: Message) {
@@ -44,9 +53,7 @@ pub fn Transcript.finish(take self) -> List<Text> {
     every char in line.chars { not char.is_unsafe_to_print() }
   }
 
-  for line in @joiner.finish() {
-    @add_whole(line) catch Incomplete {} { panic("a batch holds only lines that have their text") }
-  }
+  @end_connection()
 
   var lines = List<Text>()
   for _, edit conversation in @conversations {
