@@ -8,6 +8,10 @@
   known prefix. Room is kept for the longest that the server allows.
 - **What happens to the rest of a queue when one announcement can't be sent?** The others go out,
   and the exit code is 1. So a caller should retry only the announcements that were reported.
+- **Should a session be refused if its last line has no ending and changes what's known?** It's
+  believed, with a warning. If the line really was cut short, announcements can lose their endings.
+  Refusing would prevent that, but would also refuse whole sessions that lack their last CR LF.
+- REVIEWS.md lists some rarer cases for the owner to decide.
 
 ## Rules that must always hold
 1. No line loses its ending: it fits the server's limit after the bot's prefix is added.
