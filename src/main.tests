@@ -242,3 +242,27 @@ test "decode reads what encode writes" with scenarios {
       == CommandResult { stdout: "== #a ==\n* herald waves\n\n== ann ==\n* herald waves\n" }
   })
 }
+
+const latin1_cafe: List<u8> = concat(["caf", [0xe9]])
+
+test "a stranger whose nick is the bot's in Latin-1 isn't taken for the bot" with scenarios {
+  mapping = each("ascii", "rfc1459", "rfc1459-strict", "rfc8265")
+  greeting = ":s 001 café :Welcome café!~bot@h.example\r\n:s 005 café CASEMAPPING={mapping}\r\n"
+  with_tool(() => {
+    expect run_command("status -", input: concat([greeting, ":", latin1_cafe, "!u@h NICK x\r\n"]))
+      == run_command("status -", input: greeting)
+  })
+}
+
+test "a channel in Latin-1 isn't the one in UTF-8, whatever is said in either" with scenarios {
+  log = concat([
+    ":ann PRIVMSG #café :one\r\n",
+    concat([":ann PRIVMSG #", latin1_cafe, " :two\r\n"]),
+    concat([":ann PRIVMSG #café :", latin1_cafe, "\r\n"]),
+  ])
+
+  with_tool(() => {
+    expect run_command("decode", input: log)
+      == CommandResult { stdout: "== #café ==\n<ann> one\n<ann> café\n\n== #café ==\n<ann> two\n" }
+  })
+}
