@@ -21,6 +21,7 @@
 5. No line names more recipients than the server allows.
 6. Everything visible in a message arrives, in order, and formatted as it was written.
 7. Nothing that someone says on IRC can control the terminal that shows the decoded conversation.
+8. Nobody else is taken for the bot.
 
 ## Other rules
 **Learning from a session**
@@ -40,8 +41,10 @@
 - TARGMAX overrides MAXTARGETS, and UTF8MAPPING overrides CASEMAPPING.
 - A session's line that isn't IRC, or a 005 value that isn't understood, is ignored with a warning.
   That doesn't change the exit code of `encode` or `status`.
-- An incoming byte that isn't UTF-8 is read as Latin-1. A line ends at an LF, and any CRs just
-  before that are part of the ending.
+- An incoming byte that isn't UTF-8 is shown as Latin-1, and takes one byte in the prefix. A name
+  with one is never the same as its UTF-8 spelling, so `decode` may give two conversations the same
+  title. Under `rfc8265`, such a byte still matches its own other case in Latin-1.
+- A line ends at an LF, and any CRs just before that are part of the ending.
 - A last line with no ending counts as whole. In a session, there's a warning if it changes what's
   known, since it may be cut short.
 

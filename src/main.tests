@@ -311,3 +311,12 @@ test "two names are one only if the server says so, however they're encoded" (
       == "== #{first_shown} ==\n<ann> one\n{heading}<ann> {said.shown}\n"
   })
 }
+
+test "a Latin-1 name is shown as text, and takes the bytes that it has" with scenarios {
+  name = latin1_cafe
+  log = concat([":s 001 ", name, " :Welcome ", name, "!", name, "@", name, "\r\n"])
+  with_tool(() => {
+    expect run_command("status -", input: log).stdout
+      .starts_with("nick: café\nuser: café\nhost: café\nprefix: 16 bytes\n")
+  })
+}

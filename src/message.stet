@@ -1,21 +1,26 @@
 // Parses one line of the IRC protocol, with its IRCv3 tags.
+import ./charset
+
+// Part of a line, as the server sent it. Names are compared and measured in this form, since two
+// that differ can be shown as the same text.
+pub type Raw = List<u8>
 
 // What could be a nick, a user name or a host. A prefix with anything else would fall apart.
-pub type Word = Text where not it.is_empty() and not it.has(' ')
+pub type Word = Raw where not it.is_empty() and not it.has(' ')
 
 // Who sent a message: nick!user@host for a client, or just a name for a server.
-pub data Source { name: Text, user: Word? = none, host: Word? = none }
+pub data Source { name: Raw, user: Word? = none, host: Word? = none }
 
 pub data Message {
   tags: Map<Text, Text> = Map(),
   source: Source? = none,
   command: Text,  // In upper case.
-  params: List<Text> = [],
+  params: List<Raw> = [],
 }
 
 pub data NotAMessage {}
 
-pub fn Source.parse(mask: Str) -> Source {
+pub fn Source.parse(mask: [u8]) -> Source {
   (before_host, host) = mask.cut('@')
   (name, user) = before_host.cut('!')
   Source { name, user: Word.of(user else ""), host: Word.of(host else "") }
@@ -23,48 +28,34 @@ pub fn Source.parse(mask: Str) -> Source {
 
 // Takes a line without its ending.
 pub fn parse(line: [u8]) -> Message {
-  text = to_text(line)
-  var rest: Str = text.trim_start_chars(" ")
-  tags = if rest.starts_with("@") { parse_tags(next_word(edit rest)[1..]) } else { Map() }
+  var unread = Unread { rest: line.trim_start_chars(" ") }
+  tags = if unread.rest.starts_with("@") { parse_tags(unread.next_word()[1..]) } else { Map() }
   var source: Source? = none
-  if rest.starts_with(":") { source = Source.parse(next_word(edit rest)[1..]) }
+  if unread.rest.starts_with(":") { source = Source.parse(unread.next_word()[1..]) }
 
-  command = next_word(edit rest)
+  command = charset.to_text(unread.next_word())
   if not is_command(command) { fail NotAMessage {} }
 
-  var params = List<Text>()
-  while not rest.is_empty() {
-    if rest.strip_prefix(":") is some(trailing) {
+  var params = List<Raw>()
+  while not unread.rest.is_empty() {
+    if unread.rest.strip_prefix(":") is some(trailing) {
       params.push(trailing)
       break
     }
 
-    params.push(next_word(edit rest))
+    params.push(unread.next_word())
   }
 
   Message { tags, source, command: command.upper_ascii(), params }
 }
 
-// IRC has no fixed encoding, so a byte that isn't part of a UTF-8 character is read as Latin-1.
-// Replacing it with U+FFFD would make different nicks look the same.
-fn to_text(line: [u8]) -> Text {
-  if line.utf8() is some(valid) { return valid }
-
-  var text = "", at = 0
-  while at < line.size {
-    (char, size) = line.decode_char(at) else (Char(line[at]), 1)
-    text.push_char(char)
-    at += size
-  }
-
-  text
-}
+type Unread { rest: [u8] }
 
 // Removes a word and the spaces after it.
-fn next_word(edit rest: Str) -> Text {
-  (word, after) = rest.cut(' ')
-  taken: Text = word
-  rest = (after else "").trim_start_chars(" ")
+fn Unread.next_word(edit self) -> Raw {
+  (word, after) = @rest.cut(' ')
+  taken: Raw = word
+  @rest = (after else "").trim_start_chars(" ")
   taken
 }
 
@@ -74,9 +65,9 @@ fn is_command(word: Str) -> Bool {
 }
 
 // A tag with no value has an empty one, and the last of a repeated tag counts.
-fn parse_tags(list: Str) -> Map<Text, Text> {
+fn parse_tags(list: [u8]) -> Map<Text, Text> {
   var tags = Map<Text, Text>()
-  for tag in list.split(';') {
+  for tag in charset.to_text(list).split(';') {
     (key, value) = tag.cut('=')
     if not key.is_empty() { tags[key] = unescape(value else "") }
   }

@@ -36,12 +36,14 @@ test "a line needs a command" {
   ) fails NotAMessage {}
 }
 
-test "a byte that isn't UTF-8 is read as Latin-1" {
-  expect parse(concat(["PRIVMSG #né :caf", [0xe9]])).params == ["#né", "café"]
+test "a byte that isn't UTF-8 is kept as it is" {
+  latin1 = concat(["caf", [0xe9]])
+  expect parse(concat(["PRIVMSG #né :", latin1])).params == ["#né", latin1]
 }
 
 test "a name is never counted as fewer bytes than it has" (line: List<u8>) {
-  expect to_text(line).size >= line.size
+  name = line.filter(byte => byte is not ' ' | '!' | '@')
+  expect parse(concat([":", name, " QUIT"])).source == Source { name }
 }
 
 test "no line panics" (line: List<u8>) {

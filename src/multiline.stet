@@ -1,4 +1,5 @@
 // Puts back together the messages that were sent as IRCv3 multiline batches.
+import ./charset
 import ./message { Message }
 
 const concat_tag = "draft/multiline-concat"
@@ -18,11 +19,14 @@ pub fn Joiner.add(edit self, take line: Message) -> List<Message> {
   match (line.command[..], line.params[..]) {
     ("BATCH", [marked_id, "draft/multiline", ..]) if marked_id.starts_with("+") => {
       // If the log has a gap, an earlier batch with this id may never have closed.
-      abandoned = @close(marked_id[1..])
-      @open[marked_id[1..]] = Batch { tags: line.tags }
+      id = charset.to_text(marked_id[1..])
+      abandoned = @close(id)
+      @open[id] = Batch { tags: line.tags }
       return abandoned
     }
-    ("BATCH", [marked_id, ..]) if marked_id.starts_with("-") => return @close(marked_id[1..])
+    ("BATCH", [marked_id, ..]) if marked_id.starts_with("-") => {
+      return @close(charset.to_text(marked_id[1..]))
+    }
     ("PRIVMSG" | "NOTICE", [_, _, ..]) => if line.tags.get("batch") is some(id) and @open.has(id) {
       @open[id].add(line)
       return []
@@ -43,9 +47,11 @@ pub fn Joiner.close_all(edit self) -> List<Message> {
 
 fn Joiner.close(edit self, id: Str) -> List<Message> { @open.swap_remove(id)?.lines else [] }
 
-fn Batch.add(edit self, line: Speech) {
+fn Batch.add(edit self, take line: Speech) {
+  // Latin-1 letters on each side of a join mustn't be read together as one UTF-8 character.
+  line.params[1] = charset.to_text(line.params[1]).into_bytes()
   if line.tags.has(concat_tag) and edit @lines.last() is some(previous) {
-    return previous.params[1].add(line.params[1])
+    return previous.params[1].extend(line.params[1])
   }
 
   var tags = copy @tags

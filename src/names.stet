@@ -1,5 +1,6 @@
 // A server's rule for comparing the names of users and channels.
 import unicode
+import ./charset
 
 pub table CaseMapping | label: Str {
   ascii               | "ascii"
@@ -20,12 +21,12 @@ pub table mapping_named(label: Str) -> CaseMapping? {
 // Two names are the same to the server if their keys are equal.
 pub type Key = List<u8>
 
-pub fn CaseMapping.key(self, name: Str) -> Key {
-  if self is :precis { return precis_form(name).into_bytes() }
-  name.bytes.map(byte => @fold(byte))
+pub fn CaseMapping.key(self, name: [u8]) -> Key {
+  if self is :precis { return precis_key(name) }
+  name.map(byte => @fold(byte))
 }
 
-pub fn CaseMapping.is_same(self, first: Str, second: Str) -> Bool { @key(first) == @key(second) }
+pub fn CaseMapping.is_same(self, first: [u8], second: [u8]) -> Bool { @key(first) == @key(second) }
 
 // The protocol's own list of the characters that are another's upper case.
 spec fn is_upper_case_of(mapping: CaseMapping, upper: u8, lower: u8) -> Bool {
@@ -43,7 +44,7 @@ spec fn is_same_byte(mapping: CaseMapping, a: u8, b: u8) -> Bool {
 }
 
 // Names are the same if they differ only in case, and different otherwise.
-pub proof fn only_case_is_ignored(mapping: CaseMapping, first: Str, second: Str) {
+pub proof fn only_case_is_ignored(mapping: CaseMapping, first: [u8], second: [u8]) {
   require mapping is not :precis
   claim mapping.is_same(first, second)
     == (first.size == second.size
@@ -58,6 +59,23 @@ fn CaseMapping.fold(self, byte: u8) -> u8 {
   }
 
   if 'A' <= byte <= last_upper_case { byte + 32 } else { byte }
+}
+
+// No UTF-8 text has this byte.
+const latin1_mark: u8 = 0xff
+
+// A byte that isn't UTF-8 has the case of its Latin-1 letter, but is marked to keep the two apart.
+fn precis_key(name: [u8]) -> Key {
+  var key = Key(), rest = name
+  while rest.find_invalid_utf8() is some(at) {
+    key.extend(precis_form(charset.to_text(rest[..at])))
+    key.push(latin1_mark)
+    key.extend(precis_form("{Char(rest[at])}"))
+    rest = rest[at + 1..]
+  }
+
+  key.extend(precis_form(charset.to_text(rest)))
+  key
 }
 
 // The UsernameCaseMapped profile of RFC 8265: normal widths, then lower case, then NFC.

@@ -1,4 +1,5 @@
 // The limits and naming rules that a server announces in its greeting (numeric 005, ISUPPORT).
+import ./charset
 import ./names { CaseMapping }
 
 pub type Positive = Size where it >= 1
@@ -81,15 +82,21 @@ pub fn Rules.target_limit(self, command: Command) -> TargetLimit {
 }
 
 // Returns the channel that a target such as #room or @#room reaches, or none for a user.
-pub fn Rules.channel_of(self, target: Str) -> Str? {
-  var unmarked = target
-  is_marked = unmarked.next_char() is some(mark) and @status_marks.contains("{mark}")
-  if is_marked and @is_channel(unmarked) { return unmarked }
+pub fn Rules.channel_of(self, target: [u8]) -> [u8]? {
+  if after_one_of(@status_marks, target) is some(unmarked) and @is_channel(unmarked) {
+    return unmarked
+  }
+
   if @is_channel(target) { target } else { none }
 }
 
-fn Rules.is_channel(self, name: Str) -> Bool {
-  not name.is_empty() and @channel_types.contains(name.first_chars(1))
+fn Rules.is_channel(self, name: [u8]) -> Bool { after_one_of(@channel_types, name) is not none }
+
+// Returns the rest of the name, if it starts with one of the marks.
+fn after_one_of(marks: Str, name: [u8]) -> [u8]? {
+  if name.is_empty() { return none }
+  (first, size) = charset.char_at(name, 0)
+  if marks.contains("{first}") { name[size..] } else { none }
 }
 
 fn parse_mapping(label: Str) -> CaseMapping {

@@ -1,12 +1,13 @@
 // What a session's incoming lines reveal about the bot and its server.
-import ./message { Message, Source, Word }
+import ./charset
+import ./message { Message, Raw, Source, Word }
 import ./names { CaseMapping }
 import ./server { Rules }
 
 pub type Session {
   pub readonly rules: Rules = Rules {},
-  pub readonly bot: Source? = none,          // None until the server has welcomed the bot.
-  history_batches: Map<Text, Text> = Map(),  // The channel or nick that each open one replays.
+  pub readonly bot: Source? = none,         // None until the server has welcomed the bot.
+  history_batches: Map<Text, Raw> = Map(),  // The channel or nick that each open one replays.
 }
   claim if @bot is some(bot) { Word.of(bot.name) is not none }
 
@@ -15,19 +16,19 @@ const history_batch_types: List<Text> = ["chathistory", "draft/chathistory", "zn
 
 pub fn Session.new() -> Session { Session {} }
 
-pub fn Session.is_bot(self, nick: Str) -> Bool {
+pub fn Session.is_bot(self, nick: [u8]) -> Bool {
   @bot is some(bot) and @rules.name_rule().is_same(bot.name, nick)
 }
 
 pub fn Session.is_history(self, line: Message) -> Bool { @replayed_from(line) is not none }
 
 // The channel or nick whose history has this line, or none if the line is live.
-pub fn Session.replayed_from(self, line: Message) -> Text? {
+pub fn Session.replayed_from(self, line: Message) -> Raw? {
   @history_batches.get(try line.tags.get("batch"))
 }
 
 // The prefix that the server really puts on the bot's lines.
-data Prefix { nick: Text, user: Text, host: Text }
+data Prefix { nick: Raw, user: Raw, host: Raw }
 
 // The nick is right, and so is each other part that's known.
 spec fn is_true_of(bot: Source?, real: Prefix) -> Bool {
@@ -116,7 +117,7 @@ pub fn Session.would_learn_from(self, line: Message) -> Bool {
 }
 
 // A log may span several connections, and nothing carries over from one to the next.
-fn Session.start_connection(edit self, params: [Text]) {
+fn Session.start_connection(edit self, params: [Raw]) {
   self = Session {}
   nick = Word.of(params.first() else "") else return
   @bot = Source { name: nick }
@@ -128,11 +129,12 @@ fn Session.start_connection(edit self, params: [Text]) {
   if is_whole and @is_bot(mask.name) { @set_address(mask.user, mask.host) }
 }
 
-fn Session.learn_rules(edit self, params: [Text]) -> List<Text> {
+fn Session.learn_rules(edit self, params: [Raw]) -> List<Text> {
   var ignored = List<Text>()
-  for index, token in params {
+  for index, param in params {
     // The first parameter is the bot's nick, and the last is usually a sentence.
-    if index == 0 or token.has(' ') { continue }
+    if index == 0 or param.has(' ') { continue }
+    token = charset.to_text(param)
     @rules.apply(token) catch server.BadValue {} { ignored.push(token) }
   }
 
@@ -140,11 +142,11 @@ fn Session.learn_rules(edit self, params: [Text]) -> List<Text> {
 }
 
 fn Session.track_batch(edit self, line: Message) {
-  [marked_id, ..] = line.params else return
+  marked_id = charset.to_text(line.params.first() else return)
   if marked_id.strip_prefix("-") is some(id) { _ = @history_batches.swap_remove(id) }
 
   id = marked_id.strip_prefix("+") else return
-  if line.params.get(1) is some(kind) and history_batch_types.has(kind) {
+  if line.params.get(1) is some(kind) and history_batch_types.has(charset.to_text(kind)) {
     @history_batches[id] = line.params.get(2) else "*"
   } else if @replayed_from(line) is some(target) {
     @history_batches[id] = target
@@ -180,7 +182,7 @@ fn Session.learn_identity(edit self, line: Message) {
 }
 
 // A part that's none stays as it was, and one that's malformed becomes unknown.
-fn Session.set_address(edit self, user: Str?, host: Str?) {
+fn Session.set_address(edit self, user: [u8]?, host: [u8]?) {
   edit bot = @bot else return
   if user is some(given) { bot.user = Word.of(given) }
   if host is some(given) { bot.host = Word.of(given) }
@@ -197,22 +199,23 @@ fn Session.doubt_address(edit self, shown: Source) {
 // The most bytes that the server may put in front of the bot's lines as it relays them.
 pub fn prefix_size(bot: Source, rules: Rules) -> Int {
   claim if bot is Source { name, user: some(user), host: some(host) } {
-    result == ":{name}!{user}@{host} ".size
+    result == ":!@ ".size + name.size + user.size + host.size
   }
 
   // Whatever user name and host the server may have chosen, there's room for them.
-  claim every user: Text {
-    every host: Text {
+  claim every user: Raw {
+    every host: Raw {
       if may_be(user, bot.user, rules.max_user_size + "~".size)
           and may_be(host, bot.host, rules.max_host_size) {
-        result >= ":{bot.name}!{user}@{host} ".size
+        result >= ":!@ ".size + bot.name.size + user.size + host.size
       }
     }
   }
 
   // It keeps no more room than that takes.
   claim result
-    <= ":{bot.name}!@ ".size
+    <= ":!@ ".size
+      + bot.name.size
       + (bot.user?.size else (rules.max_user_size + 1))
       + (bot.host?.size else rules.max_host_size)
 
@@ -222,6 +225,6 @@ pub fn prefix_size(bot: Source, rules: Rules) -> Int {
   ":!@ ".size + bot.name.size + user_size + host_size
 }
 
-spec fn may_be(actual: Str, known: Text?, max_size: Int) -> Bool {
-  if known is some(text) { actual == text } else { actual.size <= max_size }
+spec fn may_be(actual: [u8], known: Raw?, max_size: Int) -> Bool {
+  if known is some(value) { actual == value } else { actual.size <= max_size }
 }

@@ -12,7 +12,7 @@ fn after(lines: [Str]) -> Session {
 // The bot's prefix, with ? for what's unknown.
 fn mask_after(lines: [Str]) -> Text {
   bot = after(lines).bot else return "nobody"
-  "{bot.name}!{bot.user else "?"}@{bot.host else "?"}"
+  charset.to_text(concat([bot.name, "!", bot.user else "?", "@", bot.host else "?"]))
 }
 
 test "the welcome names the bot" {
@@ -122,9 +122,9 @@ test "what's learned is all that a model server has shown, and is true" (
 
     bot = session.bot else panic("the bot has been welcomed")
     expect bot == Source {
-      name: real.nick.text,
-      user: if real.has_shown_user { real.user.text } else { none },
-      host: if real.has_shown_host { real.host.text } else { none },
+      name: real.nick.text.bytes,
+      user: if real.has_shown_user { real.user.text.bytes } else { none },
+      host: if real.has_shown_host { real.host.text.bytes } else { none },
     }
 
     expect prefix_size(bot, session.rules) >= ":{real.mask()} ".size

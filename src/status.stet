@@ -1,14 +1,15 @@
 // Describes what was learned from a session, for a person to read.
 import printf
+import ./charset
 import ./message { Source }
 import ./server { Command, Rules }
 import ./session
 
 pub fn describe(bot: Source, rules: Rules) -> List<Text> {
   var lines: List<Text> = [
-    "nick: {bot.name}",
-    "user: {bot.user else "unknown"}",
-    "host: {bot.host else "unknown"}",
+    "nick: {charset.to_text(bot.name)}",
+    "user: {charset.to_text(bot.user else "unknown")}",
+    "host: {charset.to_text(bot.host else "unknown")}",
     "prefix: {session.prefix_size(bot, rules)} bytes",
     "line limit: {rules.line_limit} bytes",
     "case mapping: {rules.name_rule().label}",

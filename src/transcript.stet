@@ -2,8 +2,9 @@
 import json
 import printf
 import time
+import ./charset { to_text }
 import ./formatting
-import ./message { Message }
+import ./message { Message, Raw }
 import ./multiline { Joiner }
 import ./names { Key }
 import ./session { Session }
@@ -68,12 +69,12 @@ pub fn Transcript.finish(take self) -> List<Text> {
 
 fn Transcript.add_speech(edit self, line: Message) {
   [targets, text, ..] = line.params else fail Incomplete {}
-  speaker = @speaker(line)
+  speaker = to_text(@speaker(line))
   for target in targets.split(',') {
     channel = @session.rules.channel_of(target)
     is_for_some_members = channel is some(name) and name != target
-    label = if is_for_some_members { "{speaker} to {target}" } else { speaker }
-    title = if channel is some(name) { name } else { @private_title(line, target) }
+    label = if is_for_some_members { "{speaker} to {to_text(target)}" } else { speaker }
+    title = if channel is some(name) { copy name } else { @private_title(line, target) }
     @record(title, line, describe_speech(line.command, label, text))
   }
 }
@@ -81,31 +82,35 @@ fn Transcript.add_speech(edit self, line: Message) {
 fn Transcript.add_channel_event(edit self, line: Message) {
   [channel, ..] = line.params else fail Incomplete {}
   actor = @speaker(line)
-  (event, leaver): (Text, Text?) = match (line.command[..], line.params[1..]) {
+  (event, leaver): (Text, Raw?) = match (line.command[..], line.params[1..]) {
     ("JOIN", _) => ("joined", none)
     ("PART", rest) => ("left{reason(rest)}", actor)
-    ("KICK", [nick, ..]) => ("kicked {nick}{reason(line.params[2..])}", nick)
+    ("KICK", [nick, ..]) => ("kicked {to_text(nick)}{reason(line.params[2..])}", nick)
     ("TOPIC", ["", ..]) => ("cleared the topic", none)
     ("TOPIC", [topic, ..]) => ("set the topic: {readable(topic)}", none)
     else => fail Incomplete {}
   }
 
-  @record(channel, line, "-- {actor} {event}")
+  @record(channel, line, "-- {to_text(actor)} {event}")
   if leaver is some(nick) and not @session.is_history(line) { @note_absence(nick, channel) }
 }
 
 fn Transcript.add_user_event(edit self, line: Message) {
   actor = @speaker(line)
-  var new_nick: Text? = none
+  var new_nick: Raw? = none
   if line.command == "NICK" { new_nick = line.params.first() else fail Incomplete {} }
-  event = if new_nick is some(nick) { "is now {nick}" } else { "quit{reason(line.params)}" }
-
-  if @session.replayed_from(line) is some(title) {
-    return @record(title, line, "-- {actor} {event}")
+  event = if new_nick is some(nick) {
+    "is now {to_text(nick)}"
+  } else {
+    "quit{reason(line.params)}"
   }
 
+  description = "-- {to_text(actor)} {event}"
+
+  if @session.replayed_from(line) is some(title) { return @record(title, line, description) }
+
   places = @whereabouts.swap_remove(@key(actor)) else return
-  entry = @entry(line, "-- {actor} {event}")
+  entry = @entry(line, description)
   for place in places {
     edit conversation = @conversations.get(place) else panic("a conversation is never removed")
     conversation.entries.push(entry)
@@ -114,18 +119,18 @@ fn Transcript.add_user_event(edit self, line: Message) {
   if new_nick is some(nick) { @whereabouts[@key(nick)] = places }
 }
 
-fn Transcript.note_absence(edit self, nick: Str, title: Str) {
+fn Transcript.note_absence(edit self, nick: [u8], title: [u8]) {
   place = @key(title)
   if edit @whereabouts.get(@key(nick)) is some(places) { _ = places.swap_remove(place) }
 }
 
-fn reason(params: [Text]) -> Text {
+fn reason(params: [Raw]) -> Text {
   if params is [text, ..] and not text.is_empty() { " ({readable(text)})" } else { "" }
 }
 
 // A line with no source is the bot's own, as the encoder writes it, unless it's a server's
 // greeting.
-fn Transcript.speaker(self, line: Message) -> Text {
+fn Transcript.speaker(self, line: Message) -> Raw {
   if line.source is some(source) { return source.name }
   if is_before_registration(line) { "server" } else { @session.bot?.name else "me" }
 }
@@ -135,19 +140,24 @@ fn is_before_registration(line: Message) -> Bool {
 }
 
 // A private conversation is named for the other party, or for both if neither is known as the bot.
-fn Transcript.private_title(self, line: Message, target: Str) -> Text {
+fn Transcript.private_title(self, line: Message, target: [u8]) -> Raw {
   speaker = @speaker(line)
   if is_before_registration(line) or @session.is_bot(target) { return speaker }
   if line.source is none or @session.is_bot(speaker) { return target }
-  if @key(speaker) <= @key(target) { "{speaker} and {target}" } else { "{target} and {speaker}" }
+
+  // They go in the order of their names as shown, and either may be the speaker.
+  parties: List<Raw> = [speaker, target]
+  parties.sorted_by(name => (@key(to_text(name)), @key(name))).join(" and ")
 }
 
-fn Transcript.key(self, name: Str) -> Key { @session.rules.name_rule().key(name) }
+fn Transcript.key(self, name: [u8]) -> Key { @session.rules.name_rule().key(name) }
 
-fn Transcript.record(edit self, title: Str, line: Message, description: Str) {
+fn Transcript.record(edit self, title: [u8], line: Message, description: Str) {
   place = @key(title)
   entry = @entry(line, description)
-  @conversations.get_or_insert(place, Conversation { title }).entries.push(entry)
+  @conversations
+    .get_or_insert_by(place, () => Conversation { title: to_text(title) }).entries
+    .push(entry)
   if not @session.is_history(line) {
     @whereabouts.get_or_insert(@key(@speaker(line)), Set()).add(place)
   }
@@ -157,18 +167,19 @@ fn Transcript.entry(self, line: Message, description: Str) -> Text {
   timestamp(line) + description + if @shows_tags { describe_tags(line) } else { "" }
 }
 
-fn describe_speech(command: Str, speaker: Str, text: Str) -> Text {
+fn describe_speech(command: Str, speaker: Str, text: [u8]) -> Text {
   is_notice = command == "NOTICE"
-  request = text.strip_prefix("\u{1}")?.trim_suffix("\u{1}") else {
+  opened = text.strip_prefix("\u{1}") else {
     return if is_notice { "-{speaker}- {readable(text)}" } else { "<{speaker}> {readable(text)}" }
   }
 
+  request = opened.strip_suffix("\u{1}") else opened
   (verb, rest) = request.cut(' ')
   if verb == "ACTION" and not is_notice { return "* {speaker} {readable(rest else "")}" }
   "-- {speaker} sent CTCP {if is_notice { "reply " } else { "" }}{readable(request)}"
 }
 
-fn readable(text: Str) -> Text { formatting.strip(text).replace("\t", " ") }
+fn readable(text: [u8]) -> Text { formatting.strip(to_text(text)).replace("\t", " ") }
 
 // In UTC, or nothing if the line has no valid time tag.
 fn timestamp(line: Message) -> Text {

@@ -228,3 +228,32 @@ test "losing the connection is the same as closing its batch first" (
   after = [welcome][..] + later.map(sample => sample.line)
   expect decoded(before + after) == decoded(before + [Sample.close.line] + after)
 }
+
+// Each line's characters are sent as Latin-1 bytes.
+fn decoded_latin1(lines: [Str]) -> List<Text> {
+  var transcript = Transcript.new(true)
+  for line in lines {
+    transcript.add(message.parse(line.char_list().map(char => u8(Int(char)))))
+  }
+
+  transcript.finish()
+}
+
+test "a log that's all in Latin-1 reads as it would in UTF-8" {
+  lines = [
+    ":s 005 bot STATUSMSG=§ :are supported",
+    "@é=è :zoé JOIN #é",
+    ":zoé TOPIC #é :é",
+    ":zoé PRIVMSG §#é :\u{1}ACTION é\u{1}",
+    ":zoé KICK #é léa :é",
+    ":zoé PRIVMSG léa :é",
+    ":zoé BATCH +é draft/multiline #é",
+    "@batch=é :zoé PRIVMSG #é :Ã",
+    "@batch=é;draft/multiline-concat :zoé PRIVMSG #é :©",
+    ":zoé BATCH -é",
+    ":zoé NICK zoë",
+    ":zoë QUIT :é",
+  ]
+
+  expect decoded_latin1(lines) == decoded(lines, true)
+}
