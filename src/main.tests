@@ -10,6 +10,8 @@ const session_log = """
 
   """
 
+const hello = `{"to": ["#a"], "text": "hello"}`
+
 fn with_tool(scene: fn()) {
   scenarios.run(main, autostart: false, files: [("session", session_log)], scene)
 }
@@ -45,12 +47,24 @@ test "what can't be understood in a session is reported and passed over" with sc
   })
 }
 
-test "a session that's cut off in the bot's new host is reported" with scenarios {
+test "a session that's cut off in the bot's new host is refused" with scenarios {
   with_tool(() => {
-    result = run_command("status -", input: ":s 001 bot :Hi\r\n:s 396 bot clo")
-    expect result.exit_code == 0 and result.stdout.contains("host: clo\n")
-    expect result.stderr
-      == "linebudget: -:2: believed a last line that has no ending, and may be cut short\n"
+    scenarios.write_file("cut", ":s 001 bot :Welcome bot!~bot@h.example\r\n:s 396 bot proj")
+    expect run_command(each("encode cut", "status cut"), input: hello) == CommandResult {
+      exit_code: 2,
+      stderr: "linebudget: cut:2: the last line has no ending, and may be cut short\n",
+    }
+  })
+}
+
+test "a cut line that's someone else's is passed over, and decode reads any" with scenarios {
+  log = ":s 001 bot :Welcome bot!~bot@h.example\r\n:ann!ann@a.example PRIVMSG #a :any ne"
+  with_tool(() => {
+    scenarios.write_file("cut", log)
+    expect run_command("encode cut", input: hello)
+      == CommandResult { stdout: "PRIVMSG #a :hello\r\n" }
+    expect run_command("decode", input: "{log}\r\n:bot!~bot@h.ex JOIN #a")
+      == CommandResult { stdout: "== #a ==\n<ann> any ne\n-- bot joined\n" }
   })
 }
 
