@@ -75,7 +75,7 @@ test "a byte-order mark, and a missing ending that can't matter, are passed over
   })
 }
 
-test "wherever a session is cut, what's learned is what its whole lines say, or there's a warning" (
+test "wherever a session is cut, it's refused unless the cut line changes nothing" (
   first: Connection,
   steps: List<Step>,
   last: Event,
@@ -88,8 +88,23 @@ test "wherever a session is cut, what's learned is what its whole lines say, or 
   whole = log_of(lines)
   cut = whole + unfinished.first_bytes(unfinished.size - Int(missing) % unfinished.size)
   with_tool(() => {
-    result = run_command("status -", input: cut)
-    expect result.stderr != "" or result == run_command("status -", input: whole)
+    without = run_command("status -", input: whole)
+    ended = run_command("status -", input: "{cut}\r\n")
+    is_change_shown = ended.stdout != without.stdout
+
+    command = each("status -", "encode - queue")
+    scenarios.write_file("queue", hello)
+    result = run_command(command, input: cut)
+    if result.stderr.contains("cut short") {
+      expect result.exit_code == 2 and result.stdout == ""
+      expect result.stderr.starts_with("linebudget: -:{lines.size + 1}: ")
+
+      // A greeting can also change a rule that status doesn't show.
+      expect is_change_shown or unfinished.starts_with(":s 00")
+    } else {
+      expect not is_change_shown
+      expect result == run_command(command, input: "{cut}\r\n")
+    }
   })
 }
 
