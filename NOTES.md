@@ -8,9 +8,6 @@
   known prefix. Room is kept for the longest that the server allows.
 - **What happens to the rest of a queue when one announcement can't be sent?** The others go out,
   and the exit code is 1. So a caller should retry only the announcements that were reported.
-- **Should a session be refused if its last line has no ending and changes what's known?** It's
-  believed, with a warning. If the line really was cut short, announcements can lose their endings.
-  Refusing would prevent that, but would also refuse whole sessions that lack their last CR LF.
 - REVIEWS.md lists some rarer cases for the owner to decide.
 
 ## Rules that must always hold
@@ -45,8 +42,8 @@
   with one is never the same as its UTF-8 spelling, so `decode` may give two conversations the same
   title. Under `rfc8265`, such a byte still matches its own other case in Latin-1.
 - A line ends at an LF, and any CRs just before that are part of the ending.
-- A last line with no ending counts as whole. In a session, there's a warning if it changes what's
-  known, since it may be cut short.
+- A last line with no ending counts as whole, unless it's a session's and would change what's known
+  of the bot or the server. Then the session is refused, even if only the LF is missing.
 
 **Encoding**
 - An announcement is sent whole or not at all. It's refused if it has an unknown field, no

@@ -36,6 +36,7 @@ const byte_order_mark = "\u{feff}"
 const not_a_message = "ignored a line that isn't an IRC message"
 
 data NoWelcome {}
+data CutShort { file: Text, line_number: Int }
 
 fn warn(file: Str, line_number: Int, problem: Str) {
   Log.line("linebudget: {system.unquoted_line("{file}:{line_number}: {problem}")}")
@@ -77,11 +78,7 @@ fn read_session(file: cli.FileOrDash) -> (Source, Rules) {
 
     // The bot may still be writing this line.
     if not has_ending and learned.would_learn_from(parsed) {
-      warn(
-        file.text(),
-        line_number,
-        "believed a last line that has no ending, and may be cut short",
-      )
+      fail CutShort { file: file.text(), line_number }
     }
 
     for token in learned.learn(parsed) {
@@ -170,6 +167,10 @@ fn main() -> u8 {
         cannot_run,
         "linebudget: the session has no welcome (001), so the bot's name is unknown",
       )
+      CutShort(cut) => {
+        warn(cut.file, cut.line_number, "the last line has no ending, and may be cut short")
+        cannot_run
+      }
       io.Error(reason) => io.report(cannot_run, "linebudget: {reason}")
     }
   }
