@@ -349,3 +349,54 @@ test "a Latin-1 name is shown as text, and takes the bytes that it has" with sce
       .starts_with("nick: café\nuser: café\nhost: café\nprefix: 16 bytes\n")
   })
 }
+
+const addressed_welcome = ":s 001 bot :Welcome bot!~bot@h.example"
+
+// Expects what status prints for a session that leaves the nick and the rules as they were.
+fn expect_status(lines: [Text], user: Str, host: Str, prefix: Int) {
+  expected = "nick: bot\nuser: {user}\nhost: {host}\nprefix: {prefix} bytes\n"
+    + "line limit: 512 bytes\ncase mapping: rfc1459\nPRIVMSG recipients: 1\nNOTICE recipients: 1\n"
+
+  with_tool(() => {
+    expect run_command("status -", input: log_of(lines)) == CommandResult { stdout: expected }
+  })
+}
+
+test "lines leave room for a host that only a reply shows" with scenarios {
+  log = log_of([
+    addressed_welcome,
+    ":s 005 bot LINELEN=160 :are supported",
+    ":s 311 bot bot ~bot project/example/bots/announcer * :A bot",
+  ])
+
+  start = "Version 2.0 is out, with faster builds, smaller downloads, a new theme "
+  queue = json.encode(Announcement { to: ["#a"], text: "{start}and many fixes." })
+  with_tool(() => {
+    scenarios.write_file("whois", log)
+    expect run_command("encode whois", input: queue)
+      == CommandResult { stdout: "PRIVMSG #a :{start}\r\nPRIVMSG #a :and many fixes.\r\n" }
+  })
+}
+
+test "a reply makes each part that differs unknown" with scenarios {
+  lines: List<Text> = [
+    addressed_welcome,
+    ":s 352 bot #a news h.example s BOT H :0 A bot",
+    ":s 900 bot bot!~bot@user/bot bot :You are now logged in",
+  ]
+
+  expect_status(lines, user: "unknown", host: "unknown", prefix: 82)
+}
+
+test "a reply that agrees, is about someone else or lacks a field changes nothing" with scenarios {
+  lines: List<Text> = [
+    addressed_welcome,
+    ":s 311 bot bot ~bot h.example * :A bot",
+    ":s 311 bot ann ann a.example * :Ann",
+    ":s 352 bot #a bot b.example s ann H :0 Ann",
+    ":s 302 bot :",
+    ":s 311 bot bot",
+  ]
+
+  expect_status(lines, user: "~bot", host: "h.example", prefix: 20)
+}
