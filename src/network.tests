@@ -27,6 +27,7 @@ pub table Speech | text: Str {
   tags_only      | "TAGMSG #room"
 }
 
+pub type Reply = whois | who | login | userhost | userhost_of_away_operator
 pub type Welcome = plain | with_nick | with_prefix | with_mail_address
 pub type LineLimit = Int where 190 <= it <= 300
 pub type MaxTargets = Int where 1 <= it <= 4
@@ -48,6 +49,8 @@ pub type Event =
   | echo(Speech)
   | unmarked_replay(User, Host, Speech)
   | stranger(Nick, Deed)
+  | reply(Reply, Nick, User, Host)
+  | unreported_change(User, Host, Reply)
 
 pub type Deed = join | rename | change_host | set_mode | forge
 
@@ -127,11 +130,38 @@ fn Network.announce(edit self, event: Event) -> List<Text> {
     :echo(speech) => ["{from_me} {speech.text}"]
     // To the bot, this could as well be an echo that shows a new address.
     :unmarked_replay(user, host, speech) => {
-      if user != @user { @has_shown_user = false }
-      if host != @host { @has_shown_host = false }
+      @cast_doubt(user, host)
       [":{me}!{user.text}@{host.text} {speech.text}"]
     }
     :stranger(nick, deed) => if @is_same(nick, @nick) { [] } else { [@by_stranger(nick, deed)] }
+    // About the bot, this may show an address that's hidden from everyone else.
+    :reply(reply, nick, user, host) => {
+      if @is_same(nick, @nick) { @cast_doubt(user, host) }
+      [@reply(reply, nick, user, host)]
+    }
+    :unreported_change(user, host, reply) => {
+      @cast_doubt(user, host)
+      (@user, @host) = (user, host)
+      [@reply(reply, @nick, user, host)]
+    }
+  }
+}
+
+// The bot sees an address that may or may not be the real one.
+fn Network.cast_doubt(edit self, user: User, host: Host) {
+  if user != @user { @has_shown_user = false }
+  if host != @host { @has_shown_host = false }
+}
+
+fn Network.reply(self, reply: Reply, nick: Nick, user: User, host: Host) -> Text {
+  me = @nick.text
+  address = "{user.text}@{host.text}"
+  match reply {
+    :whois => ":s 311 {me} {nick.text} {user.text} {host.text} * :{me}"
+    :who => ":s 352 {me} #room {user.text} {host.text} s {nick.text} H :0 {me}"
+    :login => ":s 900 {me} {nick.text}!{address} {me} :You are now logged in"
+    :userhost => ":s 302 {me} :{nick.text}=+{address}"
+    :userhost_of_away_operator => ":s 302 {me} :x=+y@z {nick.text}*=-{address} z*=+y@z "
   }
 }
 
