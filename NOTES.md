@@ -27,6 +27,9 @@
   CHGHOST. The latest counts.
 - A message (PRIVMSG, NOTICE or TAGMSG) with the bot's nick may be old, even outside a batch. If it
   shows another user name or host than the known one, that part becomes unknown.
+- So it is with a reply about the bot: WHOIS (311), WHO (352), login (900) or USERHOST (302). A reply
+  never makes a part known, since some servers show the bot its hidden host. One that lacks a field
+  changes nothing. A part that's there but is empty or has a space is passed over, as in a message.
 - A new user name or host that's empty or has a space makes that part unknown. A NICK to such a
   name is ignored, and a 001 with one leaves the bot unwelcomed.
 - A change to the bot's user mode `x` makes its host unknown until a later line shows it.

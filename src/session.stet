@@ -2,6 +2,7 @@
 import ./charset
 import ./message { Message, Raw, Source, Word }
 import ./names { CaseMapping }
+import ./replies
 import ./server { Rules }
 
 pub type Session {
@@ -73,6 +74,18 @@ spec fn could_report(line: Message, was: Prefix, now: Prefix, mapping: CaseMappi
   }
 }
 
+spec fn agrees_with(bot: Source, shown: Source) -> Bool {
+  (bot.user is none or shown.user is none or bot.user == shown.user)
+    and (bot.host is none or shown.host is none or bot.host == shown.host)
+}
+
+spec fn knows_no_more(later: Source?, earlier: Source?) -> Bool {
+  (some(now), some(was)) = (later, earlier) else return later == earlier
+  now.name == was.name
+    and (now.user is none or now.user == was.user)
+    and (now.host is none or now.host == was.host)
+}
+
 // Takes in the next line, and returns any of the server's tokens that couldn't be understood.
 pub fn Session.learn(edit self, line: Message) -> List<Text> {
   // If what was known of the bot was true, it stays true, whatever other people say or do.
@@ -84,6 +97,19 @@ pub fn Session.learn(edit self, line: Message) -> List<Text> {
         is_true_of(@bot, now)
       }
     }
+  }
+
+  // Even if it wasn't true, nothing that a reply about the bot contradicts is still believed.
+  claim if not (old self).is_history(line) and replies.addresses(line) is some(addresses) {
+    every shown in addresses {
+      if (old self).is_bot(shown.name) { @bot is some(bot) and agrees_with(bot, shown) }
+    }
+  }
+
+  // A reply never makes anything known, and one about other people changes nothing.
+  claim if replies.addresses(line) is some(addresses) {
+    knows_no_more(@bot, old @bot)
+      and (@bot == old @bot or any shown in addresses { (old self).is_bot(shown.name) })
   }
 
   claim if (old self).is_history(line) { @bot == old @bot and identical(@rules, old @rules) }
@@ -103,6 +129,7 @@ pub fn Session.learn(edit self, line: Message) -> List<Text> {
     _ if @is_history(line) => {}
     "001" => @start_connection(line.params)
     "005" => return @learn_rules(line.params)
+    _ if replies.addresses(line) is some(addresses) => @learn_from_reply(addresses)
     else => @learn_identity(line)
   }
 
@@ -181,6 +208,12 @@ fn Session.learn_identity(edit self, line: Message) {
   }
 }
 
+fn Session.learn_from_reply(edit self, addresses: [Source]) {
+  for shown in addresses {
+    if @is_bot(shown.name) { @doubt_address(shown) }
+  }
+}
+
 // A part that's none stays as it was, and one that's malformed becomes unknown.
 fn Session.set_address(edit self, user: [u8]?, host: [u8]?) {
   edit bot = @bot else return
@@ -188,8 +221,8 @@ fn Session.set_address(edit self, user: [u8]?, host: [u8]?) {
   if host is some(given) { bot.host = Word.of(given) }
 }
 
-// A message from the bot is an echo, or else history that has no batch. If its address isn't the
-// known one, either of the two could be out of date.
+// A message from the bot may be history that has no batch, and a reply may show it its hidden host.
+// So if the address that's shown isn't the known one, either of the two could be wrong.
 fn Session.doubt_address(edit self, shown: Source) {
   edit bot = @bot else return
   if shown.user is not none and shown.user != bot.user { bot.user = none }
