@@ -400,3 +400,36 @@ test "a reply that agrees, is about someone else or lacks a field changes nothin
 
   expect_status(lines, user: "~bot", host: "h.example", prefix: 20)
 }
+
+test "doubt about a long user name leaves room for it" with scenarios {
+  lines: List<Text> = [
+    ":s 001 bot :Welcome",
+    ":bot!release-announcer@h.example JOIN #a",
+    ":bot!~bot@h.example PRIVMSG #a :old news",
+  ]
+
+  expect_status(lines, user: "unknown", host: "h.example", prefix: 33)
+}
+
+test "a host that a reply shows has room, though it's over the server's limit" with scenarios {
+  lines: List<Text> = [
+    addressed_welcome,
+    ":s 005 bot HOSTLEN=10 :are supported",
+    ":s 302 bot :ann=+ann@a.very.long.host.example.org Bot*=-~bot@2001:db8::1234:5678",
+  ]
+
+  expect_status(lines, user: "~bot", host: "unknown", prefix: 30)
+}
+
+test "no room is kept for what an earlier connection or history showed" with scenarios {
+  lines: List<Text> = [
+    ":s 001 bot :Welcome bot!release-announcer@h.example",
+    ":s 001 bot :Welcome back",
+    ":s BATCH +1 chathistory #a",
+    "@batch=1 :bot!release-announcer@h.example PRIVMSG #a :old news",
+    ":s BATCH -1",
+    ":s 311 bot bot ~bot h.example * :A bot",
+  ]
+
+  expect_status(lines, user: "unknown", host: "unknown", prefix: 82)
+}
