@@ -9,16 +9,19 @@ pub table Nick | text: Str            | by_ascii: Int | by_rfc1459: Int {
   long         | "a-much-longer-nick" | 2             | 2
 }
 
-// The longest of each is all that a server allows by default.
+// The longest of each is all that a server allows by default, but services can set an oversized
+// one.
 pub table User | text: Str {
   short        | "u"
   longest      | "~0123456789"
+  oversized    | "release-announcer"
 }
 
 pub table Host | text: Str {
   short        | "h"
   address      | "2001:db8::1"
   longest      | "a-name.that-takes-all-of.the-sixty-four-bytes.it-may.example.org"
+  oversized    | "project/example/a-cloak-that-takes-more-than-the-sixty-four-bytes/bots"
 }
 
 pub table Speech | text: Str {
@@ -63,6 +66,9 @@ pub data Network {
   host: Host = :short,
   has_shown_user: Bool = false,
   has_shown_host: Bool = false,
+  // The most that a user name or host of the bot's has been allowed, or seen, to take.
+  user_room: Int = User.longest.text.size,
+  host_room: Int = Host.longest.text.size,
   is_ascii: Bool = false,
   line_limit: Int = 512,
   max_targets: Int = 1,
@@ -77,7 +83,16 @@ pub fn Network.is_same(self, first: Nick, second: Nick) -> Bool {
 // Takes the step, and returns the lines that the bot receives.
 pub fn Network.run(edit self, step: Step) -> List<Text> {
   match step {
-    :live(event) => @announce(event)
+    :live(event) => {
+      var lines = @announce(event)
+
+      // No bot could allow for an oversized address that it's never been shown.
+      if @user.text.size > @user_room or @host.text.size > @host_room {
+        lines.append(@announce(:echo(:privmsg)))
+      }
+
+      lines
+    }
     :replay(event) => {
       var past = copy self
       var lines: List<Text> = [":s BATCH +old chathistory #room"]
@@ -92,6 +107,10 @@ fn Network.announce(edit self, event: Event) -> List<Text> {
   from_me = ":{@mask()}"
   if event is :join | :rename(_) | :set_address(_, _) | :change_host(_, _) {
     (@has_shown_user, @has_shown_host) = (true, true)
+  }
+
+  if event is :join | :rename(_) | :change_host(_, _) | :hide_host(_) | :echo(_) {
+    @show(@user, @host)
   }
 
   match event {
@@ -112,14 +131,17 @@ fn Network.announce(edit self, event: Event) -> List<Text> {
     :refuse_nick(nick) => [":s 433 {me} {nick.text} :Nickname is in use"]
     :set_host(host) => {
       (@host, @has_shown_host) = (host, true)
+      @show(:short, host)
       [":s 396 {me} {host.text} :is now your host"]
     }
     :set_address(user, host) => {
       (@user, @host) = (user, host)
+      @show(user, host)
       [":s 396 {me} {user.text}@{host.text} :is now your host"]
     }
     :change_host(user, host) => {
       (@user, @host) = (user, host)
+      @show(user, host)
       ["{from_me} CHGHOST {user.text} {host.text}"]
     }
     :hide_host(host) => {
@@ -151,6 +173,12 @@ fn Network.announce(edit self, event: Event) -> List<Text> {
 fn Network.cast_doubt(edit self, user: User, host: Host) {
   if user != @user { @has_shown_user = false }
   if host != @host { @has_shown_host = false }
+  @show(user, host)
+}
+
+fn Network.show(edit self, user: User, host: Host) {
+  @user_room = max(@user_room, user.text.size)
+  @host_room = max(@host_room, host.text.size)
 }
 
 fn Network.reply(self, reply: Reply, nick: Nick, user: User, host: Host) -> Text {
@@ -169,6 +197,7 @@ fn Network.connect(edit self, connection: Connection) -> List<Text> {
   Connection { nick, user, host, welcome, is_ascii } = connection
   is_shown = welcome is :with_prefix
   self = Network { nick, user, host, is_ascii, has_shown_user: is_shown, has_shown_host: is_shown }
+  if is_shown { @show(user, host) }
   ending = match welcome {
     :plain => "to the network"
     :with_nick => "{nick.text}"

@@ -112,6 +112,13 @@ pub fn Session.learn(edit self, line: Message) -> List<Text> {
       and (@bot == old @bot or any shown in addresses { (old self).is_bot(shown.name) })
   }
 
+  // A line that can only cast doubt never leaves less room for the prefix.
+  claim if line.command is "PRIVMSG" | "NOTICE" | "TAGMSG" or replies.addresses(line) is not none {
+    if old @bot is some(was) {
+      @bot is some(now) and prefix_size(now, @rules) >= prefix_size(was, @rules)
+    }
+  }
+
   claim if (old self).is_history(line) { @bot == old @bot and identical(@rules, old @rules) }
 
   // A welcome gives the nick, and brings back the default rules. Only a 005 changes them otherwise.

@@ -128,6 +128,9 @@ test "what's learned is all that a model server has shown, and is true" (
     }
 
     expect prefix_size(bot, session.rules) >= ":{real.mask()} ".size
+    user_size = if real.has_shown_user { real.user.text.size } else { real.user_room }
+    host_size = if real.has_shown_host { real.host.text.size } else { real.host_room }
+    expect prefix_size(bot, session.rules) == ":{real.nick.text}!@ ".size + user_size + host_size
     expect session.rules.line_limit == real.line_limit
     expect session.rules.target_limit(:privmsg) == :at_most(real.max_targets)
     expect session.rules.name_rule() == if real.is_ascii { :ascii } else { :rfc1459 }
