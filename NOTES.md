@@ -4,8 +4,6 @@
 - **Which line has to fit when recipients are grouped?** Most servers relay a copy that names one
   recipient, but the brief says that every line fits once the prefix is added. So the whole list of
   recipients is counted, which is safe either way.
-- **What if the session never shows the bot's user name or host?** The brief only speaks of the
-  known prefix. Room is kept for the longest that the server allows.
 - **What happens to the rest of a queue when one announcement can't be sent?** The others go out,
   and the exit code is 1. So a caller should retry only the announcements that were reported.
 - REVIEWS.md lists some rarer cases for the owner to decide.
@@ -33,6 +31,10 @@
 - A new user name or host that's empty or has a space makes that part unknown. A NICK to such a
   name is ignored, and a 001 with one leaves the bot unwelcomed.
 - A change to the bot's user mode `x` makes its host unknown until a later line shows it.
+- A known user name or host takes just its own size. An unknown one takes the server's limit, or the
+  size of the longest that's been shown for the bot since the latest welcome, if that's more. That
+  covers the welcome's address, the prefix of any of its own lines, 396, CHGHOST and those replies,
+  but not a value that's empty or has a space. `status` counts that room in `prefix`.
 - Replayed history (a chathistory or ZNC playback batch) teaches nothing about the bot or the
   server.
 - Each 001 starts a new connection, and all that was learned is forgotten.
@@ -46,7 +48,8 @@
   title. Under `rfc8265`, such a byte still matches its own other case in Latin-1.
 - A line ends at an LF, and any CRs just before that are part of the ending.
 - A last line with no ending counts as whole, unless it's a session's and would change what's known
-  of the bot or the server. Then the session is refused, even if only the LF is missing.
+  of the bot or the server. Then the session is refused, even if only the LF is missing. A change
+  in the room that's kept for the prefix counts.
 
 **Encoding**
 - An announcement is sent whole or not at all. It's refused if it has an unknown field, no

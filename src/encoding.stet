@@ -2,12 +2,11 @@
 part proofs/encoding
 
 import json { Json }
-import ./message { Source }
 import ./names { CaseMapping }
 import ./reading
 import ./recipients
 import ./server { Command, Rules }
-import ./session
+import ./session { Bot }
 import ./splitting
 
 // An action is a CTCP request, and each of its lines has to be a whole one.
@@ -95,7 +94,7 @@ spec fn is_sendable(announcement: Announcement, line_size: Int) -> Bool {
 }
 
 // Returns all of the announcement's lines, or refuses it whole.
-pub fn encode(announcement: Announcement, bot: Source, rules: Rules) -> List<Line> {
+pub fn encode(announcement: Announcement, bot: Bot, rules: Rules) -> List<Line> {
   claim if is_sendable(announcement, rules.line_limit - session.prefix_size(bot, rules)) {
     succeeds
   }

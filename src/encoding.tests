@@ -3,7 +3,10 @@ import ./client { Atom }
 const prefix = ":bot!~b@example.org "
 
 fn sent(announcement: Announcement, rules: Rules = Rules {}) -> List<Text> {
-  encode(announcement, Source.parse(prefix[1..].trim()), rules).map(line => line.wire())
+  var bot = Bot { name: "bot" }
+  bot.user.believe("~b")
+  bot.host.believe("example.org")
+  encode(announcement, bot, rules).map(line => line.wire())
 }
 
 test "each kind of announcement" {

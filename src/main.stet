@@ -6,9 +6,9 @@ import io
 import json
 import system
 import ./encoding { Announcement, Line }
-import ./message { Source }
+import ./message
 import ./server { Rules }
-import ./session { Session }
+import ./session { Bot, Session }
 import ./status
 import ./transcript { Transcript }
 
@@ -69,7 +69,7 @@ fn each_line<E>(path: Path?, handle: fn(Int, [u8], Bool) fails E | io.Error) {
 }
 
 // Returns the bot and the server's rules as they are at the end of the session.
-fn read_session(file: cli.FileOrDash) -> (Source, Rules) {
+fn read_session(file: cli.FileOrDash) -> (Bot, Rules) {
   var learned = Session.new()
   each_line(file.path(), (line_number, line, has_ending) => {
     parsed = message.parse(line) catch message.NotAMessage {} {

@@ -1,16 +1,18 @@
 // What a session's incoming lines reveal about the bot and its server.
+import ./address { Part }
 import ./charset
 import ./message { Message, Raw, Source, Word }
 import ./names { CaseMapping }
 import ./replies
 import ./server { Rules }
 
+pub data Bot { name: Word, user: Part = Part.unknown(), host: Part = Part.unknown() }
+
 pub type Session {
   pub readonly rules: Rules = Rules {},
-  pub readonly bot: Source? = none,         // None until the server has welcomed the bot.
+  pub readonly bot: Bot? = none,            // None until the server has welcomed the bot.
   history_batches: Map<Text, Raw> = Map(),  // The channel or nick that each open one replays.
 }
-  claim if @bot is some(bot) { Word.of(bot.name) is not none }
 
 // Batches that replay the past, when the bot's nick or host may have been someone else's.
 const history_batch_types: List<Text> = ["chathistory", "draft/chathistory", "znc.in/playback"]
@@ -32,11 +34,11 @@ pub fn Session.replayed_from(self, line: Message) -> Raw? {
 data Prefix { nick: Raw, user: Raw, host: Raw }
 
 // The nick is right, and so is each other part that's known.
-spec fn is_true_of(bot: Source?, real: Prefix) -> Bool {
-  bot is some(known)
-    and known.name == real.nick
-    and (known.user else real.user) == real.user
-    and (known.host else real.host) == real.host
+spec fn is_true_of(bot: Bot?, real: Prefix) -> Bool {
+  bot is some(Bot { name, user, host })
+    and name == real.nick
+    and (user.known else real.user) == real.user
+    and (host.known else real.host) == real.host
 }
 
 // An honest server could send this line, after its welcome, as the bot's prefix goes from `was` to
@@ -49,7 +51,7 @@ spec fn could_report(line: Message, was: Prefix, now: Prefix, mapping: CaseMappi
   if is_own
       and not may_be_old
       and line.source is some(source)
-      and not is_true_of(Source { ..source, name: was.nick }, was) {
+      and ((source.user else was.user) != was.user or (source.host else was.host) != was.host) {
     return false
   }
 
@@ -74,16 +76,20 @@ spec fn could_report(line: Message, was: Prefix, now: Prefix, mapping: CaseMappi
   }
 }
 
-spec fn agrees_with(bot: Source, shown: Source) -> Bool {
-  (bot.user is none or shown.user is none or bot.user == shown.user)
-    and (bot.host is none or shown.host is none or bot.host == shown.host)
+// If this were the real address, it would be known, or else unknown with room kept for it.
+spec fn allows_for(bot: Bot, shown: Source) -> Bool {
+  (shown.user is not some(user) or may_be(user, bot.user, 0))
+    and (shown.host is not some(host) or may_be(host, bot.host, 0))
 }
 
-spec fn knows_no_more(later: Source?, earlier: Source?) -> Bool {
-  (some(now), some(was)) = (later, earlier) else return later == earlier
+// It's the same nick, each other part is as it was or is unknown, and no size is forgotten.
+spec fn only_adds_doubt(earlier: Bot?, later: Bot?) -> Bool {
+  (some(was), some(now)) = (earlier, later) else return later == earlier
   now.name == was.name
-    and (now.user is none or now.user == was.user)
-    and (now.host is none or now.host == was.host)
+    and (now.user.known is none or now.user.known == was.user.known)
+    and (now.host.known is none or now.host.known == was.host.known)
+    and now.user.longest >= was.user.longest
+    and now.host.longest >= was.host.longest
 }
 
 // Takes in the next line, and returns any of the server's tokens that couldn't be understood.
@@ -99,16 +105,16 @@ pub fn Session.learn(edit self, line: Message) -> List<Text> {
     }
   }
 
-  // Even if it wasn't true, nothing that a reply about the bot contradicts is still believed.
+  // Even if it wasn't true, there's now room for whatever a reply shows of the bot.
   claim if not (old self).is_history(line) and replies.addresses(line) is some(addresses) {
     every shown in addresses {
-      if (old self).is_bot(shown.name) { @bot is some(bot) and agrees_with(bot, shown) }
+      if (old self).is_bot(shown.name) { @bot is some(bot) and allows_for(bot, shown) }
     }
   }
 
   // A reply never makes anything known, and one about other people changes nothing.
   claim if replies.addresses(line) is some(addresses) {
-    knows_no_more(@bot, old @bot)
+    only_adds_doubt(old @bot, @bot)
       and (@bot == old @bot or any shown in addresses { (old self).is_bot(shown.name) })
   }
 
@@ -147,14 +153,20 @@ pub fn Session.learn(edit self, line: Message) -> List<Text> {
 pub fn Session.would_learn_from(self, line: Message) -> Bool {
   var later = copy self
   _ = later.learn(line)
-  later.bot != @bot or later.rules != @rules
+  later.known_prefix() != @known_prefix() or later.rules != @rules
+}
+
+// What's known of the prefix, and the room that's kept for it.
+fn Session.known_prefix(self) -> (Source, Int)? {
+  bot = try @bot
+  (Source { name: bot.name, user: bot.user.known, host: bot.host.known }, prefix_size(bot, @rules))
 }
 
 // A log may span several connections, and nothing carries over from one to the next.
 fn Session.start_connection(edit self, params: [Raw]) {
   self = Session {}
   nick = Word.of(params.first() else "") else return
-  @bot = Source { name: nick }
+  @bot = Bot { name: nick }
 
   // Many servers end their welcome with the bot's whole prefix. Part of one may be a mail address.
   [_, .., welcome] = params else return
@@ -176,6 +188,11 @@ fn Session.learn_rules(edit self, params: [Raw]) -> List<Text> {
 }
 
 fn Session.track_batch(edit self, line: Message) {
+  // The bot's own multiline message opens and closes with its prefix.
+  if line.source is some(source) and @is_bot(source.name) and not @is_history(line) {
+    @keep_room_for(source)
+  }
+
   marked_id = charset.to_text(line.params.first() else return)
   if marked_id.strip_prefix("-") is some(id) { _ = @history_batches.swap_remove(id) }
 
@@ -209,14 +226,25 @@ fn Session.learn_identity(edit self, line: Message) {
     }
     // User mode x hides or shows the host, and not every server says what the new one is.
     ("MODE", [target, modes, ..]) if @is_bot(target) and modes.has('x') => {
-      if edit @bot is some(bot) { bot.host = none }
+      if edit @bot is some(bot) { bot.host.forget() }
     }
     else => {}
   }
 }
 
 fn Session.learn_from_reply(edit self, addresses: [Source]) {
-  for shown in addresses {
+  claim only_adds_doubt(old @bot, @bot)
+  claim @bot == old @bot or any shown in addresses { (old self).is_bot(shown.name) }
+  claim every shown in addresses {
+    if (old self).is_bot(shown.name) { @bot is some(bot) and allows_for(bot, shown) }
+  }
+
+  for at, shown in addresses {
+    invariant only_adds_doubt(old @bot, @bot)
+    invariant every earlier in addresses[..at] {
+      if (old self).is_bot(earlier.name) { @bot is some(bot) and allows_for(bot, earlier) }
+    }
+
     if @is_bot(shown.name) { @doubt_address(shown) }
   }
 }
@@ -224,22 +252,28 @@ fn Session.learn_from_reply(edit self, addresses: [Source]) {
 // A part that's none stays as it was, and one that's malformed becomes unknown.
 fn Session.set_address(edit self, user: [u8]?, host: [u8]?) {
   edit bot = @bot else return
-  if user is some(given) { bot.user = Word.of(given) }
-  if host is some(given) { bot.host = Word.of(given) }
+  if user is some(given) { bot.user.believe(given) }
+  if host is some(given) { bot.host.believe(given) }
 }
 
 // A message from the bot may be history that has no batch, and a reply may show it its hidden host.
 // So if the address that's shown isn't the known one, either of the two could be wrong.
 fn Session.doubt_address(edit self, shown: Source) {
   edit bot = @bot else return
-  if shown.user is not none and shown.user != bot.user { bot.user = none }
-  if shown.host is not none and shown.host != bot.host { bot.host = none }
+  if shown.user is some(user) { bot.user.compare_with(user) }
+  if shown.host is some(host) { bot.host.compare_with(host) }
+}
+
+fn Session.keep_room_for(edit self, shown: Source) {
+  edit bot = @bot else return
+  if shown.user is some(user) { bot.user.keep_room_for(user) }
+  if shown.host is some(host) { bot.host.keep_room_for(host) }
 }
 
 // The most bytes that the server may put in front of the bot's lines as it relays them.
-pub fn prefix_size(bot: Source, rules: Rules) -> Int {
-  claim if bot is Source { name, user: some(user), host: some(host) } {
-    result == ":!@ ".size + name.size + user.size + host.size
+pub fn prefix_size(bot: Bot, rules: Rules) -> Int {
+  claim if bot.user.known is some(user) and bot.host.known is some(host) {
+    result == ":!@ ".size + bot.name.size + user.size + host.size
   }
 
   // Whatever user name and host the server may have chosen, there's room for them.
@@ -256,15 +290,16 @@ pub fn prefix_size(bot: Source, rules: Rules) -> Int {
   claim result
     <= ":!@ ".size
       + bot.name.size
-      + (bot.user?.size else (rules.max_user_size + 1))
-      + (bot.host?.size else rules.max_host_size)
+      + (bot.user.known?.size else max(rules.max_user_size + 1, bot.user.longest))
+      + (bot.host.known?.size else max(rules.max_host_size, bot.host.longest))
 
   // Not every server counts the ~ before an unverified user name toward its limit.
-  user_size = bot.user?.size else (rules.max_user_size + "~".size)
-  host_size = bot.host?.size else rules.max_host_size
+  user_size = bot.user.room(rules.max_user_size + "~".size)
+  host_size = bot.host.room(rules.max_host_size)
   ":!@ ".size + bot.name.size + user_size + host_size
 }
 
-spec fn may_be(actual: [u8], known: Raw?, max_size: Int) -> Bool {
-  if known is some(value) { actual == value } else { actual.size <= max_size }
+spec fn may_be(actual: [u8], part: Part, max_size: Int) -> Bool {
+  if part.known is some(value) { return actual == value }
+  actual.size <= max_size or actual.size <= part.longest
 }

@@ -12,7 +12,7 @@ fn after(lines: [Str]) -> Session {
 // The bot's prefix, with ? for what's unknown.
 fn mask_after(lines: [Str]) -> Text {
   bot = after(lines).bot else return "nobody"
-  charset.to_text(concat([bot.name, "!", bot.user else "?", "@", bot.host else "?"]))
+  charset.to_text(concat([bot.name, "!", bot.user.known else "?", "@", bot.host.known else "?"]))
 }
 
 test "the welcome names the bot" {
@@ -121,11 +121,9 @@ test "what's learned is all that a model server has shown, and is true" (
     for line in real.run(step) { expect session.learn(message.parse(line)).is_empty() }
 
     bot = session.bot else panic("the bot has been welcomed")
-    expect bot == Source {
-      name: real.nick.text.bytes,
-      user: if real.has_shown_user { real.user.text.bytes } else { none },
-      host: if real.has_shown_host { real.host.text.bytes } else { none },
-    }
+    expect bot.name == real.nick.text
+    expect bot.user.known == if real.has_shown_user { real.user.text.bytes } else { none }
+    expect bot.host.known == if real.has_shown_host { real.host.text.bytes } else { none }
 
     expect prefix_size(bot, session.rules) >= ":{real.mask()} ".size
     user_size = if real.has_shown_user { real.user.text.size } else { real.user_room }
@@ -137,5 +135,37 @@ test "what's learned is all that a model server has shown, and is true" (
   }
 }
 
-expect prefix_size(Source.parse("bot!~u@host"), Rules {}) == 13
-expect prefix_size(Source.parse("bot"), Rules {}) == 82
+fn prefix_size_after(lines: [Str]) -> Int {
+  session = after(lines)
+  prefix_size(session.bot else panic("the bot has been welcomed"), session.rules)
+}
+
+expect prefix_size_after([":s 001 bot :Welcome bot!~u@host"]) == 13
+expect prefix_size_after([welcome]) == 82
+
+test "the bot's own batch shows its address, unless it's replayed" {
+  batch = ":bot!release-announcer@h BATCH +2 draft/multiline #a"
+  expect mask_after([welcome, batch]) == "bot!?@?"
+  expect prefix_size_after([welcome, batch]) == 88
+  expect prefix_size_after([welcome, ":s BATCH +1 chathistory #a", "@batch=1 {batch}"]) == 82
+}
+
+test "a value that isn't the bot's address takes no room" {
+  long = "x".repeat(99)
+  line = each(
+    ":s 001 bot :Write to bot@{long}",
+    ":s 396 bot :{long} is now your host",
+    ":bot CHGHOST u :{long} x",
+    ":s 311 bot bot u :{long} x",
+    ":s 900 bot bot@{long}",
+    ":ann!u@{long} CHGHOST u {long}",
+  )
+
+  expect prefix_size_after([welcome, line, ":bot!other@h PRIVMSG #a :hi"]) == 82
+}
+
+test "an address that isn't believed is news only if it takes more room" {
+  session = after([welcome])
+  expect not session.would_learn_from(message.parse(":bot!~0123456789@h PRIVMSG #a :hi"))
+  expect session.would_learn_from(message.parse(":bot!~0123456789a@h PRIVMSG #a :hi"))
+}

@@ -1,15 +1,14 @@
 // Describes what was learned from a session, for a person to read.
 import printf
 import ./charset
-import ./message { Source }
 import ./server { Command, Rules }
-import ./session
+import ./session { Bot }
 
-pub fn describe(bot: Source, rules: Rules) -> List<Text> {
+pub fn describe(bot: Bot, rules: Rules) -> List<Text> {
   var lines: List<Text> = [
     "nick: {charset.to_text(bot.name)}",
-    "user: {charset.to_text(bot.user else "unknown")}",
-    "host: {charset.to_text(bot.host else "unknown")}",
+    "user: {charset.to_text(bot.user.known else "unknown")}",
+    "host: {charset.to_text(bot.host.known else "unknown")}",
     "prefix: {session.prefix_size(bot, rules)} bytes",
     "line limit: {rules.line_limit} bytes",
     "case mapping: {rules.name_rule().label}",
