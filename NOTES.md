@@ -1,12 +1,7 @@
 # Notes
 
 ## Open questions
-- **Which line has to fit when recipients are grouped?** Most servers relay a copy that names one
-  recipient, but the brief says that every line fits once the prefix is added. So the whole list of
-  recipients is counted, which is safe either way.
-- **What happens to the rest of a queue when one announcement can't be sent?** The others go out,
-  and the exit code is 1. So a caller should retry only the announcements that were reported.
-- REVIEWS.md lists some rarer cases for the owner to decide.
+None.
 
 ## Rules that must always hold
 1. No line loses its ending: it fits the server's limit after the bot's prefix is added.
@@ -25,7 +20,7 @@
   CHGHOST. The latest counts.
 - A message (PRIVMSG, NOTICE or TAGMSG) with the bot's nick may be old, even outside a batch. If it
   shows another user name or host than the known one, that part becomes unknown.
-- So it is with a reply about the bot: WHOIS (311), WHO (352), login (900) or USERHOST (302). A reply
+- The same goes for a reply about the bot: WHOIS (311), WHO (352), login (900) or USERHOST (302). It
   never makes a part known, since some servers show the bot its hidden host. One that lacks a field
   changes nothing. A part that's there but is empty or has a space is passed over, as in a message.
 - A new user name or host that's empty or has a space makes that part unknown. A NICK to such a
@@ -54,8 +49,9 @@
 **Encoding**
 - An announcement is sent whole or not at all. It's refused if it has an unknown field, no
   recipients, a name that can't be a parameter, nothing visible for text, or no room on a line.
-- Repeated recipients are dropped within an announcement, and the first spelling is used. `#room`
-  and `@#room` are different recipients.
+  The rest of the queue still goes out, so a caller should retry only those that were reported.
+- Repeated recipients are dropped within an announcement, and the first spelling is used.
+- A line's whole list of recipients counts toward the limit, though most servers relay just one.
 - A group stops growing when it would leave the text less than half of the line, unless the text
   needs less. It always leaves at least 40 bytes.
 - A line breaks after a space, which stays on that line. A word that's longer than a line is cut

@@ -19,8 +19,9 @@ has a failing test, a wider check and a fix for each.
 | `decode` of an old QUIT in one channel's history | Shown in that channel | Showed it in others, and hid the real one |
 | `decode` of a multiline message cut off by a reconnection | Shown in its place | Showed it last, under another title |
 
-### For the owner to decide
-Each of these was tried, and is left as it is.
+### Left for the owner, who has since decided
+This is how the review found them. The first two have been mended, and so has a host that only a
+reply shows. The rest stay as they are, and README.md lists them as limits.
 - **A cut last line is still believed,** now with a warning. NOTES.md has the question.
 - **Latin-1 and UTF-8 spellings are one name.** On a server that allows both, a stranger whose nick
   is the bot's `café` in Latin-1 is taken for the bot (534 bytes), and `decode` merges two channels
