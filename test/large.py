@@ -49,3 +49,12 @@ log = GREETING + "".join(
 ).encode() + b":bot NICK herald\r\n"
 assert b"nick: herald\n" in run(["status", "-"], log)
 assert run(["decode"], log).count(b"> hi ") == 300_000
+
+# A reply with many entries, of which only the last is about the bot.
+entries = b"".join(b"user%d=+u@h " % number for number in range(300_000))
+log = GREETING + b":s 302 bot :" + entries + b"bot=+~bot@" + b"h" * 70 + b"\r\n"
+assert b"host: unknown\nprefix: 81 bytes\n" in run(["status", "-"], log)
+
+# A long name that's all Latin-1, which Unicode's rules compare a byte at a time.
+log = GREETING + b":s 005 bot CASEMAPPING=rfc8265\r\n:ann JOIN #" + b"\xe9" * 1_000_000 + b"\r\n"
+assert run(["decode"], log).decode() == f"== #{'é' * 1_000_000} ==\n-- ann joined\n"
