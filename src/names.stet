@@ -66,6 +66,8 @@ const latin1_mark: u8 = 0xff
 
 // A byte that isn't UTF-8 has the case of its Latin-1 letter, but is marked to keep the two apart.
 fn precis_key(name: [u8]) -> Key {
+  if name.utf8() is some(text) { return precis_form(text).into_bytes() }
+
   var key = Key(), rest = name
   while rest.find_invalid_utf8() is some(at) {
     key.extend(precis_form(charset.to_text(rest[..at])))

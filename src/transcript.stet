@@ -179,7 +179,16 @@ fn describe_speech(command: Str, speaker: Str, text: [u8]) -> Text {
   "-- {speaker} sent CTCP {if is_notice { "reply " } else { "" }}{readable(request)}"
 }
 
-fn readable(text: [u8]) -> Text { formatting.strip(to_text(text)).replace("\t", " ") }
+fn readable(text: [u8]) -> Text {
+  // Most text is UTF-8, and needn't be copied first.
+  plain = if text.utf8() is some(valid) {
+    formatting.strip(valid)
+  } else {
+    formatting.strip(to_text(text))
+  }
+
+  plain.replace("\t", " ")
+}
 
 // In UTC, or nothing if the line has no valid time tag.
 fn timestamp(line: Message) -> Text {
