@@ -239,11 +239,8 @@ fn Session.learn_from_reply(edit self, addresses: [Source]) {
     if (old self).is_bot(shown.name) { @bot is some(bot) and allows_for(bot, shown) }
   }
 
-  for at, shown in addresses {
+  for shown in addresses {
     invariant only_adds_doubt(old @bot, @bot)
-    invariant every earlier in addresses[..at] {
-      if (old self).is_bot(earlier.name) { @bot is some(bot) and allows_for(bot, earlier) }
-    }
 
     if @is_bot(shown.name) { @doubt_address(shown) }
   }
