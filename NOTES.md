@@ -1,7 +1,11 @@
 # Notes
 
 ## Open questions
-None.
+- **When does an announcement's turn come in `live`?** It's taken to be when its first line could be
+  printed, pace and all, so one that's accepted always starts. The alternative is as soon as the one
+  before it has finished, which would judge it by older rules.
+- **What if the server's rule for names changes partway, and makes two recipients one?** The ticket
+  only drops repeats at the start. To keep rule 4, the later spelling is dropped too, with no report.
 
 ## Rules that must always hold
 1. No line loses its ending: it fits the server's limit after the bot's prefix is added.
@@ -12,6 +16,10 @@ None.
 6. Everything visible in a message arrives, in order, and formatted as it was written.
 7. Nothing that someone says on IRC can control the terminal that shows the decoded conversation.
 8. Nobody else is taken for the bot.
+9. `live` never prints lines faster than its pace allows.
+10. Each line that `live` prints fits the prefix and the limits that are known at that moment.
+11. Whatever changes while `live` sends an announcement, each recipient gets the whole text once, in
+    order and formatted as written, or the announcement is reported.
 
 ## Other rules
 **Learning from a session**
@@ -47,7 +55,7 @@ None.
   in the room that's kept for the prefix counts.
 
 **Encoding**
-- An announcement is sent whole or not at all. It's refused if it has an unknown field, no
+- `encode` sends an announcement whole or not at all. It's refused if it has an unknown field, no
   recipients, a name that can't be a parameter, nothing visible for text, or no room on a line.
   The rest of the queue still goes out, so a caller should retry only those that were reported.
 - Repeated recipients are dropped within an announcement, and the first spelling is used.
@@ -60,6 +68,20 @@ None.
   become U+FFFD.
 - A line that would have only spaces and codes isn't sent, unless a space can be seen: it has a
   background color, or is reversed, underlined or struck through.
+
+**Running live**
+- A refusal that no server could change, such as bad JSON or a bad name, waits for the server and
+  for earlier announcements, but not for the pace. Once the input has ended, no refusal waits for it.
+- The rest of an announcement is dropped as soon as a change leaves it no room, even if the room
+  would come back. Changes during a greeting only count once the server is ready.
+- When the rest is grouped again, the room that its text needs is that of what's left, with the
+  codes that reopen its formatting.
+- A recipient has the whole text once only what can't be seen is left.
+- A line counts toward the pace from when its write ends, so a slow reader doesn't earn a burst.
+- An unended last line is cut short just when it would be in a session. So an unended `ERROR`, 376,
+  422 or announcement counts as whole.
+- Unfinished announcements are also reported when the last line is cut short, or the input or output
+  fails. The exit code is then 2. A signal ends the command with no reports.
 
 **Decoding**
 - Messages, notices, CTCP, joins, parts, kicks and topics are shown. A nick change or a quit is
