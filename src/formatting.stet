@@ -96,6 +96,8 @@ pub fn strip(text: Str) -> Text {
 
 pub type Style { is_on: [Bool; 6] = [false; 6], colors: Colors? = none }
 
+pub Style is Equal
+
 pub fn Style.plain() -> Style { Style {} }
 
 // Applies each of the text's codes.

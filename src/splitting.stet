@@ -1,4 +1,6 @@
 // Splits a message into parts that each fit on a line.
+part resuming
+
 import unicode
 import ./formatting { Style }
 import ./reading
@@ -43,7 +45,7 @@ pub fn split(message: Str, room: Int) -> List<Text> {
       invariant done == before + pieces[..index].flat_map(each => reading.plain(each.body))
       invariant reading.shows_whole(parts, done)
 
-      if has_content(piece.body) or formatting.has_visible_space(piece.opening + piece.body) {
+      if piece.is_visible() {
         proof reading.line_is_shown(parts, done, piece.opening + piece.body)
         parts.push(piece.opening + piece.body)
       } else {
@@ -60,18 +62,27 @@ pub fn split(message: Str, room: Int) -> List<Text> {
   parts
 }
 
+fn Piece.is_visible(self) -> Bool {
+  has_content(@body) or formatting.has_visible_space(@opening + @body)
+}
+
 fn has_content(text: Str) -> Bool { formatting.strip(text).bytes.any(byte => byte != ' ') }
 
 // Dropping a byte could join its neighbors into a formatting code, so each leaves a mark.
+fn marked(message: Str) -> Text {
+  claim result == message.bytes.flat_map(byte => reading.marked(byte))
+  claim every byte in result.bytes { byte != '\r' and byte != 0x00 and byte != 0x01 }
+
+  proof reading.marking_is_replacing(message)
+  message.replace("\u{0}", "\u{fffd}").replace("\u{1}", "\u{fffd}").replace("\r", "\n")
+}
+
 fn paragraphs(message: Str) -> List<Text> {
   claim every paragraph in result { is_inert(paragraph) }
   claim result == message.bytes.flat_map(byte => reading.marked(byte)).parts('\n')
 
-  marked = message.replace("\u{0}", "\u{fffd}").replace("\u{1}", "\u{fffd}").replace("\r", "\n")
-  proof reading.marking_is_replacing(message)
-  prove marked == message.bytes.flat_map(byte => reading.marked(byte))
   var found = List<Text>()
-  for paragraph in marked.split('\n') { found.push(paragraph) }
+  for paragraph in marked(message).split('\n') { found.push(paragraph) }
   found
 }
 
@@ -106,17 +117,39 @@ fn split_paragraph(paragraph: Str, room: Int, edit style: Style) -> List<Piece> 
     invariant pieces.flat_map(piece => reading.plain(piece.body)) + reading.plain(rest)
       == reading.plain(paragraph)
 
-    opening = style.opening(rest)
-    if opening.size >= room { fail NoRoom {} }
-    size = body_size(rest, room - opening.size, room) else fail NoRoom {}
-    proof reading.cut_changes_nothing(rest, size)
-    body = rest[..size]
-    style.follow(body)
-    pieces.push(Piece { opening, body })
-    rest = rest[size..]
+    piece = first_piece(rest, room, edit style)
+    rest = rest[piece.body.size..]
+    pieces.push(piece)
   }
 
   pieces
+}
+
+// Takes as much as belongs on one line from the front of what's left of a paragraph.
+fn first_piece(rest: Str, room: Int, edit style: Style) -> Piece {
+  require not rest.is_empty()
+  claim if succeeds {
+    1 <= result.body.size <= rest.size
+      and rest.is_boundary(result.body.size)
+      and result.body == rest[..result.body.size]
+      and result.opening.size + result.body.size <= room
+      and is_inert(result.opening)
+  }
+
+  claim if succeeds {
+    reading.plain(result.body) + reading.plain(rest[result.body.size..]) == reading.plain(rest)
+      and reading.plain(result.opening + result.body) == reading.plain(result.body)
+  }
+
+  claim if room >= ample_room { succeeds }
+
+  opening = style.opening(rest)
+  if opening.size >= room { fail NoRoom {} }
+  size = body_size(rest, room - opening.size, room) else fail NoRoom {}
+  proof reading.cut_changes_nothing(rest, size)
+  body = rest[..size]
+  style.follow(body)
+  Piece { opening, body }
 }
 
 // Chooses where to cut: after a word if it can, else between graphemes, else between characters.

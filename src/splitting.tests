@@ -85,3 +85,57 @@ test "words that fit on a line are neither cut nor run together" (
   message = client.message_of(pairs.flat_map(((first, second)) => [first, second, :space]))
   expect split(message, room).flat_map(part => client.words(part)) == client.words(message)
 }
+
+// Splits a line at a time, with each of the rooms in turn.
+fn split_gradually(message: Str, rooms: [Int]) -> List<Text> {
+  script = Script.new(message)
+  var parts = List<Text>(), place = script.start()
+  while script.next_part(edit place, rooms[parts.size % rooms.size]) is some(part) {
+    parts.push(part)
+  }
+
+  parts
+}
+
+test "each line can have its own room" {
+  expect split_gradually("\u{2}one two three four\nfive", [5, 12])
+    == ["\u{2}one ", "\u{2}two three ", "\u{2}four", "\u{2}five"]
+}
+
+test "a script ends with its last visible part" {
+  script = Script.new("a\nb\n\u{2} \n")
+  var place = script.start()
+  expect script.next_part(edit place, 9) == "a" and not script.is_end(place)
+  expect script.next_part(edit place, 9) == "b" and script.is_end(place)
+}
+
+test "the size that's left counts the formatting to reopen" {
+  script = Script.new("\u{3}4one two\nsix")
+  var place = script.start()
+  expect script.size_left(place) == 13
+  expect script.next_part(edit place, 7) == "\u{3}4one "
+  expect script.size_left(place) == "\u{3}04two\nsix".size
+}
+
+test "with steady room, a script gives what split does" (atoms: List<Atom>, room: Room) {
+  message = client.message_of(atoms)
+  script = Script.new(message)
+  parts = split(message, room) catch NoRoom {} {
+    expect not script.fits(script.start(), room)
+    return
+  }
+
+  expect script.fits(script.start(), room) and script.has_text() == not parts.is_empty()
+  expect split_gradually(message, [room]) == parts
+}
+
+type AmpleRoom = Int where ample_room <= it <= 80
+
+test "however the room changes, a client shows the whole message" (
+  atoms: List<Atom>,
+  first: AmpleRoom,
+  others: List<AmpleRoom>,
+) {
+  message = client.message_of(atoms)
+  expect client.shows_whole(split_gradually(message, [first] + others), message)
+}

@@ -1,0 +1,92 @@
+// Splits a message a line at a time, so that each line can have different room.
+part of splitting
+
+// A message, ready to be split from any place in it.
+pub type Script { text: Text }
+  claim every byte in @text.bytes { byte != '\r' and byte != 0x00 and byte != 0x01 }
+
+// How far a reader has come in a script, and the formatting that's in effect there.
+pub type Place { at: Size, paragraph_end: Size, style: Style }
+
+pub Place is Equal
+
+pub fn Script.new(message: Str) -> Script { Script { text: marked(message) } }
+
+pub spec fn Script.has(self, place: Place) -> Bool {
+  place.at <= place.paragraph_end <= @text.size
+    and @text.is_boundary(place.at)
+    and not @text.bytes[place.at..place.paragraph_end].has('\n')
+    and (place.paragraph_end == @text.size or @text[place.paragraph_end] == '\n')
+}
+
+pub fn Script.start(self) -> Place { @paragraph_from(0, Style.plain()) }
+
+pub fn Script.is_end(self, place: Place) -> Bool { place.at == @text.size }
+
+// Returns the text of the next line, and moves past it. After the last, the place is the end.
+pub fn Script.next_part(self, edit place: Place, room: Int) -> Text? {
+  proved require @has(place)
+  claim @has(place)
+  claim if succeeds and result is some(part) { 1 <= part.size <= room and is_inert(part) }
+  claim if room >= ample_room { succeeds }
+
+  part = @next_visible(edit place, room)
+  var ahead = place
+  if @next_visible(edit ahead, ample_room) is none { place = ahead }
+  part
+}
+
+// True if there's anything to see.
+pub fn Script.has_text(self) -> Bool {
+  var place = @start()
+  first = @next_visible(edit place, ample_room) catch NoRoom {} { panic("the room is ample") }
+  first is not none
+}
+
+// True if all that's left can be split for this room.
+pub fn Script.fits(self, from: Place, room: Int) -> Bool {
+  proved require @has(from)
+  claim if room >= ample_room { result }
+
+  var place = from
+  while room < ample_room and not @is_end(place) {
+    _ = @next_visible(edit place, room) catch NoRoom {} { return false }
+  }
+
+  true
+}
+
+// The size of what's left as a message of its own, with its formatting reopened.
+pub fn Script.size_left(self, place: Place) -> Int {
+  proved require @has(place)
+
+  rest = @text[place.at..]
+  place.style.opening(rest).size + rest.size
+}
+
+fn Script.next_visible(self, edit place: Place, room: Int) -> Text? {
+  proved require @has(place)
+  claim @has(place)
+  claim if succeeds and result is some(part) { 1 <= part.size <= room and is_inert(part) }
+  claim if room >= ample_room { succeeds }
+
+  while not @is_end(place) {
+    if place.at == place.paragraph_end {
+      place = @paragraph_from(place.at + "\n".size, place.style)
+      continue
+    }
+
+    piece = first_piece(@text[place.at..place.paragraph_end], room, edit place.style)
+    place.at += piece.body.size
+    if piece.is_visible() { return piece.opening + piece.body }
+  }
+
+  none
+}
+
+fn Script.paragraph_from(self, at: Size, style: Style) -> Place {
+  require @text.is_boundary(at)
+  claim @has(result)
+
+  Place { at, paragraph_end: at + @text.bytes[at..].find_or_end('\n'), style }
+}
