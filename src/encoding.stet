@@ -1,13 +1,13 @@
 // Turns an announcement into the lines that the bot sends.
-part proofs/encoding
+part delivery, proofs/encoding
 
 import json { Json }
 import ./names { CaseMapping }
 import ./reading
 import ./recipients
-import ./server { Command, Rules }
+import ./server { Command, Rules, TargetLimit }
 import ./session { Bot }
-import ./splitting
+import ./splitting { Place, Script }
 
 // An action is a CTCP request, and each of its lines has to be a whole one.
 pub table Kind | command: Command | before_text: Str | after_text: Str {
@@ -138,19 +138,16 @@ pub fn encode(announcement: Announcement, bot: Bot, rules: Rules) -> List<Line> 
   }
 
   Announcement { to, text, kind } = announcement
-  if to.is_empty() { fail Refusal.no_recipients }
-  if to.first_where(name => not recipients.is_valid(name)) is some(name) {
-    fail Refusal.bad_recipient(name)
-  }
+  check_recipients(to)
 
-  budget = Size.of(rules.line_limit - session.prefix_size(bot, rules)) else fail Refusal.no_room(to)
+  budget = line_budget(bot, rules) else fail Refusal.no_room(to)
   limit = rules.target_limit(kind.command)
   shared_room = room_left(budget, kind, [])
   mapping = rules.name_rule()
   groups = recipients.group(
     recipients.without_repeats(to, mapping),
     limit,
-    shared_room - room_kept_for_text(text, shared_room),
+    shared_room - room_kept_for_text(text.size, shared_room),
   )
 
   var lines = List<Line>()
@@ -180,10 +177,22 @@ pub fn encode(announcement: Announcement, bot: Bot, rules: Rules) -> List<Line> 
   lines
 }
 
+fn check_recipients(to: [Text]) {
+  if to.is_empty() { fail Refusal.no_recipients }
+  if to.first_where(name => not recipients.is_valid(name)) is some(name) {
+    fail Refusal.bad_recipient(name)
+  }
+}
+
+// The most that a line may take as it's sent, or none if the prefix alone is over the limit.
+fn line_budget(bot: Bot, rules: Rules) -> Size? {
+  Size.of(rules.line_limit - session.prefix_size(bot, rules))
+}
+
 // Each recipient in a group takes room from the text. Giving the text half of a line keeps the
 // total number of lines lowest, unless it needs less.
-fn room_kept_for_text(text: Str, shared_room: Int) -> Int {
-  max(min(text.size, shared_room / 2), splitting.ample_room)
+fn room_kept_for_text(text_size: Int, shared_room: Int) -> Int {
+  max(min(text_size, shared_room / 2), splitting.ample_room)
 }
 
 fn room_left(budget: Size, kind: Kind, group: [Text]) -> Int {

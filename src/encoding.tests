@@ -2,11 +2,15 @@ import ./client { Atom }
 
 const prefix = ":bot!~b@example.org "
 
-fn sent(announcement: Announcement, rules: Rules = Rules {}) -> List<Text> {
+fn known_bot() -> Bot {
   var bot = Bot { name: "bot" }
   bot.user.believe("~b")
   bot.host.believe("example.org")
-  encode(announcement, bot, rules).map(line => line.wire())
+  bot
+}
+
+fn sent(announcement: Announcement, rules: Rules = Rules {}) -> List<Text> {
+  encode(announcement, known_bot(), rules).map(line => line.wire())
 }
 
 test "each kind of announcement" {
@@ -95,4 +99,93 @@ test "through a model server, each recipient sees the whole message once" (
     is_addressed = given.any(name => name.person == person)
     expect client.shows_whole(screen, if is_addressed { text } else { "" })
   }
+}
+
+// Makes a line under each of the rules in turn, and all the rest under the last.
+fn delivered(announcement: Announcement, changes: [Rules]) -> List<Text> {
+  var delivery = Delivery.new(announcement), lines = List<Text>()
+  while delivery.next_line(known_bot(), changes[min(lines.size, changes.size - 1)]) is some(line) {
+    lines.push(line.wire())
+  }
+
+  expect delivery.is_finished()
+  lines
+}
+
+fn limits(line_limit: Int, max_targets: Int = 1) -> Rules {
+  Rules { line_limit: server.Positive(line_limit), targets_of_any_command: :at_most(max_targets) }
+}
+
+type AnyLineLimit = Int where 10 <= it <= 220
+
+test "if nothing changes, a delivery is refused or encoded just as by encode" (
+  given: List<Name>,
+  atoms: List<Atom>,
+  kind: Kind,
+  line_limit: AnyLineLimit,
+  max_targets: MaxTargets,
+) {
+  text = client.message_of(atoms)
+  announcement = Announcement { to: given.map(name => name.spelling), text, kind }
+  rules = limits(line_limit, max_targets)
+  expected = sent(announcement, rules) catch Refusal(_) {
+    expect accept(announcement, rules) fails Refusal(_)
+    return
+  }
+
+  expect delivered(announcement, [rules]) == expected
+}
+
+fn accept(announcement: Announcement, rules: Rules) {
+  var delivery = Delivery.new(announcement)
+  delivery.adapt(known_bot(), rules)
+}
+
+test "the rest is split again, for less room or for more" {
+  counting = Announcement { to: ["#a"], text: "one \u{2}two three four five six" }
+  expect delivered(counting, [limits(44), limits(42), limits(512)]) == [
+    "PRIVMSG #a :one \u{2}two \r\n",
+    "PRIVMSG #a :\u{2}three \r\n",
+    "PRIVMSG #a :\u{2}four five six\r\n",
+  ]
+}
+
+test "recipients share a line only if they've reached the same place" {
+  lines = Announcement { to: ["a", "b", "c", "d", "e"], text: "1\n2\n3" }
+  expect delivered(lines, [limits(512, 3), limits(512, 1), limits(512, 9)]) == [
+    "PRIVMSG a,b,c :1\r\n",
+    "PRIVMSG a :2\r\n",
+    "PRIVMSG a :3\r\n",
+    "PRIVMSG b,c :2\r\n",
+    "PRIVMSG b,c :3\r\n",
+    "PRIVMSG d,e :1\r\n",
+    "PRIVMSG d,e :2\r\n",
+    "PRIVMSG d,e :3\r\n",
+  ]
+}
+
+test "a group needs only leave room for what's left of the text" {
+  (first, second) = ("a".repeat(30), "b".repeat(30))
+  news = Announcement { to: [first, second], text: "{"x".repeat(100)}\nend" }
+  expect delivered(news, [limits(512, 2), limits(140, 2)]).last()
+    == "PRIVMSG {first},{second} :end\r\n"
+}
+
+test "a repeat stays dropped, and names that become one get one copy" {
+  twins = Announcement { to: ["a[", "b", `a{`], text: "hi" }
+  ascii = Rules { case_mapping: :ascii }
+  once: List<Text> = ["PRIVMSG a[ :hi\r\n", "PRIVMSG b :hi\r\n"]
+  expect delivered(twins, [Rules {}, ascii]) == once
+  expect delivered(twins, [ascii, Rules {}]) == once
+  expect delivered(twins, [ascii, ascii, limits(1)]) == once
+}
+
+test "only those who still wait need room, but all of them do" {
+  long = "b".repeat(100)
+  expect delivered(Announcement { to: [long, "a"], text: "hi" }, [limits(512), limits(99)]).size
+    == 2
+
+  var delivery = Delivery.new(Announcement { to: ["a", long], text: "1\n2" })
+  expect delivery.next_line(known_bot(), limits(512)) is not none
+  expect delivery.next_line(known_bot(), limits(each(1, 99))) fails :no_room(_)
 }

@@ -63,7 +63,7 @@ pub fn group(recipients: [Text], limit: TargetLimit, max_size: Int) -> List<List
   groups
 }
 
-fn first_group_count(recipients: [Text], limit: TargetLimit, max_size: Int) -> Int {
+pub fn first_group_count(recipients: [Text], limit: TargetLimit, max_size: Int) -> Int {
   require not recipients.is_empty()
   claim 1 <= result <= recipients.size and limit.allows(result)
   claim result == 1 or recipients[..result].join(",").size <= max_size
