@@ -8,16 +8,25 @@ import ./server { Rules }
 
 pub data Bot { name: Word, user: Part = Part.unknown(), host: Part = Part.unknown() }
 
+// A connection is ready for messages once its greeting has ended.
+type Stage = closed | greeting | ready
+
 pub type Session {
   pub readonly rules: Rules = Rules {},
   pub readonly bot: Bot? = none,            // None until the server has welcomed the bot.
   history_batches: Map<Text, Raw> = Map(),  // The channel or nick that each open one replays.
+  stage: Stage = :closed,
 }
 
 // Batches that replay the past, when the bot's nick or host may have been someone else's.
 const history_batch_types: List<Text> = ["chathistory", "draft/chathistory", "znc.in/playback"]
 
 pub fn Session.new() -> Session { Session {} }
+
+// The bot, if the server is ready for its messages.
+pub fn Session.ready_bot(self) -> read Bot? {
+  if @stage is :ready { @bot } else { none }
+}
 
 pub fn Session.is_bot(self, nick: [u8]) -> Bool {
   @bot is some(bot) and @rules.name_rule().is_same(bot.name, nick)
@@ -137,6 +146,21 @@ pub fn Session.learn(edit self, line: Message) -> List<Text> {
 
   claim if line.command != "001" and line.command != "005" { identical(@rules, old @rules) }
 
+  // Only the end of a live greeting makes the server ready, and a live ERROR or welcome undoes
+  // that.
+  claim @stage
+    == if (old self).is_history(line) {
+      old @stage
+    } else {
+      match line.command {
+        "001" => Stage.greeting
+        "376" | "422" if old @stage is :greeting => :ready
+        "ERROR" => :closed
+        else => old @stage
+      }
+    }
+
+  @follow_stage(line)
   match line.command {
     "BATCH" => @track_batch(line)
     _ if @is_history(line) => {}
@@ -162,9 +186,17 @@ fn Session.known_prefix(self) -> (Source, Int)? {
   (Source { name: bot.name, user: bot.user.known, host: bot.host.known }, prefix_size(bot, @rules))
 }
 
+fn Session.follow_stage(edit self, line: Message) {
+  match line.command {
+    "376" | "422" if @stage is :greeting and not @is_history(line) => @stage = :ready
+    "ERROR" if not @is_history(line) => @stage = :closed
+    else => {}
+  }
+}
+
 // A log may span several connections, and nothing carries over from one to the next.
 fn Session.start_connection(edit self, params: [Raw]) {
-  self = Session {}
+  self = Session { stage: :greeting }
   nick = Word.of(params.first() else "") else return
   @bot = Bot { name: nick }
 

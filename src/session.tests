@@ -169,3 +169,25 @@ test "an address that isn't believed is news only if it takes more room" {
   expect not session.would_learn_from(message.parse(":bot!~0123456789@h PRIVMSG #a :hi"))
   expect session.would_learn_from(message.parse(":bot!~0123456789a@h PRIVMSG #a :hi"))
 }
+
+const motd_end = ":s 376 bot :End of MOTD"
+
+fn is_ready_after(lines: [Str]) -> Bool { after(lines).ready_bot() is not none }
+
+test "the server is ready once a welcome is followed by the end of its greeting" {
+  expect is_ready_after([welcome, each(motd_end, ":s 422 bot :No MOTD")])
+  expect not is_ready_after([motd_end, welcome, ":s 375 bot :Message of the day"])
+  expect not is_ready_after([":s 001 :", motd_end])
+}
+
+test "an error or a new welcome ends the connection" {
+  expect not is_ready_after([welcome, motd_end, each(welcome, "ERROR :Closing link")])
+  expect not is_ready_after([welcome, "ERROR :Closing link", motd_end])
+  expect is_ready_after([welcome, motd_end, "ERROR :Closing link", welcome, motd_end])
+}
+
+test "history neither starts nor ends a connection" {
+  history = ":s BATCH +1 chathistory #a"
+  expect is_ready_after([welcome, motd_end, history, "@batch=1 {each(welcome, "ERROR :Bye")}"])
+  expect not is_ready_after([welcome, history, "@batch=1 {motd_end}"])
+}
