@@ -31,7 +31,7 @@ pub fn Refusal.reason(self) -> Text {
   }
 }
 
-pub type Line { kind: Kind, to: List<Text>, text: Text }
+pub type Line { pub readonly kind: Kind, pub readonly to: List<Text>, text: Text }
   claim not @to.is_empty() and every name in @to { is_one_parameter(name) }
   claim splitting.is_inert(@text)
 
