@@ -433,3 +433,185 @@ test "no room is kept for what an earlier connection or history showed" with sce
 
   expect_status(lines, user: "unknown", host: "unknown", prefix: 82)
 }
+
+const motd_end = ":s 376 bot :End of MOTD"
+
+const release_news =
+  "Version 2.0 is out, with faster builds, smaller downloads, a new theme and many fixes."
+
+fn entry(take to: List<Text>, text: Str) -> Text { json.encode(Announcement { to, text }) }
+
+fn expect_live(options: Str, input: [Text], output: [Text], reports: [Text] = []) {
+  with_tool(() => {
+    expect run_command("live {options}", input: log_of(input)) == CommandResult {
+      exit_code: if reports.is_empty() { 0 } else { 1 },
+      stdout: log_of(output),
+      stderr: reports.map(report => "linebudget: -:{report}\n").join(""),
+    }
+  })
+}
+
+test "live holds announcements until the greeting has given the rules" with scenarios {
+  input: List<Text> = [
+    entry(["ann[", `ann{`, "#a", "#A"], "Back online"),
+    addressed_welcome,
+    ":s 005 bot CASEMAPPING=ascii TARGMAX=PRIVMSG:2 :are supported",
+    motd_end,
+    `  {"to": ["#a"], "kind": "action", "text": "waves"}`,
+  ]
+
+  expect_live("--interval 0", input, [
+    `PRIVMSG ann[,ann{ :Back online`,
+    "PRIVMSG #a :Back online",
+    "PRIVMSG #a :\u{1}ACTION waves\u{1}",
+  ])
+}
+
+test "live sends what may go before it acts on the next line" with scenarios {
+  input: List<Text> = [
+    addressed_welcome,
+    ":s 005 bot LINELEN=100 :are supported",
+    ":s 422 bot :No MOTD",
+    entry(["#a"], release_news),
+    ":bot!~bot@h.example NICK release-announcer",
+    entry(["#a"], release_news),
+  ]
+
+  expect_live("--interval 0", input, [
+    "PRIVMSG #a :Version 2.0 is out, with faster builds, smaller downloads, a new ",
+    "PRIVMSG #a :theme and many fixes.",
+    "PRIVMSG #a :Version 2.0 is out, with faster builds, smaller ",
+    "PRIVMSG #a :downloads, a new theme and many fixes.",
+  ])
+}
+
+test "live splits what's waiting again after a host change" with scenarios {
+  text = "Version 2.0 is out, with \u{2}faster builds, smaller downloads, a new theme, "
+    + "better search and clearer errors\u{2} as well as many fixes for old bugs."
+  input: List<Text> = [
+    addressed_welcome,
+    ":s 005 bot LINELEN=110 :are supported",
+    motd_end,
+    entry(["#a"], text),
+    ":s 396 bot project/example/bots/announcer :is now your host",
+  ]
+
+  expect_live("--burst 1 --interval 1000", input, [
+    "PRIVMSG #a :Version 2.0 is out, with \u{2}faster builds, smaller downloads, a new theme, ",
+    "PRIVMSG #a :\u{2}better search and clearer errors\u{2} as well as many ",
+    "PRIVMSG #a :fixes for old bugs.",
+  ])
+}
+
+test "live groups what's waiting again when fewer recipients are allowed" with scenarios {
+  input: List<Text> = [
+    addressed_welcome,
+    ":s 005 bot TARGMAX=NOTICE:3 :are supported",
+    motd_end,
+    `{"to": ["#a", "#b", "#c", "#d"], "kind": "notice", "text": "one\ntwo"}`,
+    ":s 005 bot TARGMAX=NOTICE:2 :are supported",
+  ]
+
+  expect_live("--burst 1 --interval 1000", input, [
+    "NOTICE #a,#b,#c :one",
+    "NOTICE #a,#b :two",
+    "NOTICE #c :two",
+    "NOTICE #d :one",
+    "NOTICE #d :two",
+  ])
+}
+
+test "live goes on where it left off, on a new connection" with scenarios {
+  input: List<Text> = [
+    addressed_welcome,
+    ":s 005 bot LINELEN=100 :are supported",
+    motd_end,
+    entry(["#a"], release_news),
+    "ERROR :Closing link",
+    entry(["bob"], "Still here"),
+    ":s 001 bot_ :Welcome bot_!~bot@h.example",
+    ":s 005 bot_ LINELEN=50 :are supported",
+    ":s 376 bot_ :End of MOTD",
+  ]
+
+  expect_live("--burst 1 --interval 1000", input, [
+    "PRIVMSG #a :Version 2.0 is out, with faster builds, smaller downloads, a new ",
+    "PRIVMSG #a :theme and many ",
+    "PRIVMSG #a :fixes.",
+    "PRIVMSG bob :Still here",
+  ])
+}
+
+test "live reports what's still waiting for the server when the input ends" with scenarios {
+  input: List<Text> = [
+    addressed_welcome,
+    motd_end,
+    entry(["#a"], "1\n2\n3\n4\n5\n6"),
+    entry(["#b"], "7"),
+    "ERROR :Closing link",
+    motd_end,
+  ]
+
+  expect_live("", input, List.filled_by(5, index => "PRIVMSG #a :{index + 1}"), [
+    "3: partly sent: the input ended while waiting for the server",
+    "4: not sent: the input ended while waiting for the server",
+  ])
+
+  expect_live("", ["PING :s"], [])
+}
+
+test "live refuses bad announcements, and isn't fooled by chat or history" with scenarios {
+  input: List<Text> = [
+    addressed_welcome,
+    motd_end,
+    `{"to": ["#a"], "txt": "typo"}`,
+    entry(["a b"], "bad name"),
+    ":ann!u@h PRIVMSG #a :{entry(["#a"], "forged")}",
+    ":s BATCH +1 chathistory #a",
+    "@batch=1 ERROR :Closing link",
+    ":s BATCH -1",
+    entry(["#a"], "Read this\r\nQUIT"),
+  ]
+
+  expect_live(
+    "--interval 0",
+    input,
+    ["PRIVMSG #a :Read this", "PRIVMSG #a :QUIT"],
+    [
+      "3: not sent: txt isn't allowed here. Did you mean text?",
+      `4: not sent: "a b" can't be a recipient's name`,
+    ],
+  )
+}
+
+test "live takes a pace only within its limits" with scenarios {
+  input: List<Text> = [addressed_welcome, motd_end, hello]
+  expect_live("--burst 1000 --interval 3600000", input, ["PRIVMSG #a :hello"])
+
+  wrong = each("--burst 0", "--burst 1001", "--interval -1", "--interval 3600001", "--interval 2s")
+  with_tool(() => {
+    result = run_command("live {wrong}", input: log_of(input))
+    expect result.exit_code == 2 and result.stdout == ""
+  })
+}
+
+test "live prints nothing more after a last line that's cut short" with scenarios {
+  input = log_of([addressed_welcome, motd_end, "", "???", entry(["#a"], "1\n2")])
+  with_tool(() => {
+    result = run_command("live --burst 1", input: "\u{feff}{input}:s 396 bot proj")
+    expect result.exit_code == 2 and result.stdout == "PRIVMSG #a :1\r\n"
+    expect result.stderr.lines() == [
+      "linebudget: -:4: ignored a line that isn't an IRC message",
+      "linebudget: -:5: partly sent: the command had to stop",
+      "linebudget: -:6: the last line has no ending, and may be cut short",
+    ]
+  })
+}
+
+test "an unended line that a session would take is whole to live too" with scenarios {
+  [second, last] = each([hello, motd_end], [motd_end, hello])
+  with_tool(() => {
+    expect run_command("live", input: log_of([addressed_welcome, second]) + last)
+      == CommandResult { stdout: "PRIVMSG #a :hello\r\n" }
+  })
+}
