@@ -9,6 +9,7 @@ GREETING = (
     b":s 001 bot :Welcome bot!~bot@bots.example.org\r\n"
     b":s 005 bot TARGMAX=PRIVMSG: :are supported\r\n"
 )
+MOTD_END = b":s 376 bot :End of MOTD\r\n"
 
 
 def run(arguments, given):
@@ -17,9 +18,12 @@ def run(arguments, given):
 
 
 def encode(announcements):
-    """Returns each line's recipients and text, having checked its size and its UTF-8."""
+    """Returns each line's recipients and text, having checked its size, its UTF-8 and that
+    live prints the same."""
     queue = "".join(json.dumps(announcement) + "\n" for announcement in announcements)
-    lines = run(["encode", "session"], queue.encode()).split(b"\r\n")
+    output = run(["encode", "session"], queue.encode())
+    assert run(["live", "--interval", "0"], GREETING + queue.encode() + MOTD_END) == output
+    lines = output.split(b"\r\n")
     assert lines.pop() == b""
     assert all(len(PREFIX + line + b"\r\n") <= 512 for line in lines)
     fields = (line.decode().split(" ", 2) for line in lines)
@@ -49,6 +53,14 @@ log = GREETING + "".join(
 ).encode() + b":bot NICK herald\r\n"
 assert b"nick: herald\n" in run(["status", "-"], log)
 assert run(["decode"], log).count(b"> hi ") == 300_000
+assert run(["live"], log + MOTD_END + b'{"to": ["#a"], "text": "hi"}') == b"PRIVMSG #a :hi\r\n"
+
+# A long message, whose room keeps changing while it waits for the pace.
+text = "some words " * 100_000
+log = GREETING + MOTD_END + json.dumps({"to": ["#a"], "text": text}).encode() + b"\n"
+log += b":s 396 bot h :is your host\r\n:s 396 bot bots.example.org :is your host\r\n" * 100_000
+lines = run(["live", "--burst", "1000", "--interval", "1"], log).decode().splitlines()
+assert "".join(line.removeprefix("PRIVMSG #a :") for line in lines) == text
 
 # A reply with many entries, of which only the last is about the bot.
 entries = b"".join(b"user%d=+u@h " % number for number in range(300_000))

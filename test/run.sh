@@ -34,8 +34,13 @@ expect_text out '<me> QUIT'
 expect_exit 2 "$PROGRAM" status missing
 expect_text err 'no such file or folder'
 
+{ cat session; printf ':s 376 bot :End of MOTD\r\n'; cat queue; } > stream
+expect_exit 1 "$PROGRAM" live < stream
+cmp expected out
+expect_text err '-:5: not sent: there are no recipients'
+
 if [ -w /dev/full ]; then
-  for arguments in 'encode session queue' 'decode expected' 'status session'; do
+  for arguments in 'encode session queue' 'live < stream' 'decode expected' 'status session'; do
     expect_exit 2 sh -c "\"\$PROGRAM\" $arguments > /dev/full"
     expect_text err 'the disk is full'
   done
