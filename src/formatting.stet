@@ -37,6 +37,7 @@ pub fn code_at(text: [u8], at: Size) -> Code? {
   claim if at <= text.size { (result?.size else 0) == reading.code_size(text[at..]) }
 
   byte = try text.get(at)
+  if byte >= ' ' { return none }
   if byte == palette_byte or byte == rgb_byte { return color_code(text, at) }
   if byte == reset_byte { return Code { effect: :reset, size: 1 } }
   Code { effect: :toggle(try Toggle.all.first_where(toggle => toggle.byte == byte)), size: 1 }

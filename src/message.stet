@@ -28,35 +28,42 @@ pub fn Source.parse(mask: [u8]) -> Source {
 
 // Takes a line without its ending.
 pub fn parse(line: [u8]) -> Message {
-  var unread = Unread { rest: line.trim_start_chars(" ") }
-  tags = if unread.rest.starts_with("@") { parse_tags(unread.next_word()[1..]) } else { Map() }
-  var source: Source? = none
-  if unread.rest.starts_with(":") { source = Source.parse(unread.next_word()[1..]) }
+  var rest = line.trim_start_chars(" ")
+  var tags = Map<Text, Text>(), source: Source? = none
+  if rest.strip_prefix("@") is some(marked) {
+    (list, after) = cut_word(marked)
+    (tags, rest) = (parse_tags(list), after)
+  }
 
-  command = charset.to_text(unread.next_word())
+  if rest.strip_prefix(":") is some(marked) {
+    (mask, after) = cut_word(marked)
+    (source, rest) = (Source.parse(mask), after)
+  }
+
+  (word, after_command) = cut_word(rest)
+  command = word.utf8() else fail NotAMessage {}
   if not is_command(command) { fail NotAMessage {} }
 
   var params = List<Raw>()
-  while not unread.rest.is_empty() {
-    if unread.rest.strip_prefix(":") is some(trailing) {
+  rest = after_command
+  while not rest.is_empty() {
+    if rest.strip_prefix(":") is some(trailing) {
       params.push(trailing)
       break
     }
 
-    params.push(unread.next_word())
+    (param, after) = cut_word(rest)
+    params.push(param)
+    rest = after
   }
 
   Message { tags, source, command: command.upper_ascii(), params }
 }
 
-type Unread { rest: [u8] }
-
-// Removes a word and the spaces after it.
-fn Unread.next_word(edit self) -> Raw {
-  (word, after) = @rest.cut(' ')
-  taken: Raw = word
-  @rest = (after else "").trim_start_chars(" ")
-  taken
+// Returns the first word, and what follows the spaces after it.
+fn cut_word(text: [u8]) -> ([u8], [u8]) {
+  (word, after) = text.cut(' ')
+  (word, (after else "").trim_start_chars(" "))
 }
 
 fn is_command(word: Str) -> Bool {

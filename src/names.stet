@@ -26,7 +26,10 @@ pub fn CaseMapping.key(self, name: [u8]) -> Key {
   name.map(byte => @fold(byte))
 }
 
-pub fn CaseMapping.is_same(self, first: [u8], second: [u8]) -> Bool { @key(first) == @key(second) }
+pub fn CaseMapping.is_same(self, first: [u8], second: [u8]) -> Bool {
+  if self is not :precis and first.size != second.size { return false }
+  @key(first) == @key(second)
+}
 
 // The protocol's own list of the characters that are another's upper case.
 spec fn is_upper_case_of(mapping: CaseMapping, upper: u8, lower: u8) -> Bool {

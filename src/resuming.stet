@@ -32,7 +32,7 @@ pub fn Script.next_part(self, edit place: Place, room: Int) -> Text? {
 
   part = @next_visible(edit place, room)
   var ahead = place
-  if @next_visible(edit ahead, ample_room) is none { place = ahead }
+  if @next_visible(edit ahead, max(room, ample_room)) is none { place = ahead }
   part
 }
 

@@ -66,7 +66,11 @@ fn Piece.is_visible(self) -> Bool {
   has_content(@body) or formatting.has_visible_space(@opening + @body)
 }
 
-fn has_content(text: Str) -> Bool { formatting.strip(text).bytes.any(byte => byte != ' ') }
+fn has_content(text: Str) -> Bool {
+  // Most lines start with a word, and needn't be copied to find one.
+  (text.get(0) is some(first) and first > ' ')
+    or formatting.strip(text).bytes.any(byte => byte != ' ')
+}
 
 // Dropping a byte could join its neighbors into a formatting code, so each leaves a mark.
 fn marked(message: Str) -> Text {

@@ -25,7 +25,7 @@ pub data Incomplete {}
 
 pub fn Transcript.new(shows_tags: Bool) -> Transcript { Transcript { shows_tags } }
 
-pub fn Transcript.add(edit self, line: Message) {
+pub fn Transcript.add(edit self, take line: Message) {
   if line.command == "001" and not @session.is_history(line) { @end_connection() }
 
   _ = @session.learn(line)  // Most of the server's limits don't matter to a reader.
