@@ -10,7 +10,11 @@ pub type Place { at: Size, paragraph_end: Size, style: Style }
 
 pub Place is Equal
 
-pub fn Script.new(message: Str) -> Script { Script { text: marked(message) } }
+pub fn Script.new(message: Str) -> Script {
+  claim result.whole() == reading.meant(message)
+
+  Script { text: marked(message) }
+}
 
 pub spec fn Script.has(self, place: Place) -> Bool {
   place.at <= place.paragraph_end <= @text.size
@@ -19,7 +23,11 @@ pub spec fn Script.has(self, place: Place) -> Bool {
     and (place.paragraph_end == @text.size or @text[place.paragraph_end] == '\n')
 }
 
-pub fn Script.start(self) -> Place { @paragraph_from(0, Style.plain()) }
+pub fn Script.start(self) -> Place {
+  claim @has(result) and @is_shown_up_to([], result)
+
+  @paragraph_from(0, Style.plain())
+}
 
 pub fn Script.is_end(self, place: Place) -> Bool { place.at == @text.size }
 
@@ -30,9 +38,32 @@ pub fn Script.next_part(self, edit place: Place, room: Int) -> Text? {
   claim if succeeds and result is some(part) { 1 <= part.size <= room and is_inert(part) }
   claim if room >= ample_room { succeeds }
 
-  part = @next_visible(edit place, room)
+  // The line goes on from just where the earlier ones left off.
+  claim if succeeds and result is some(part) {
+    every earlier: [[u8]] {
+      if @is_shown_up_to(earlier, old place) { @is_shown_up_to(earlier + [part.bytes], place) }
+    }
+  }
+
+  spec from = place
+  part = try @next_visible(edit place, room)
+  prove every earlier: [[u8]] {
+    if @is_shown_up_to(earlier, from) { @is_shown_up_to(earlier + [part.bytes], place) }
+  } by {
+    leaving_a_line(earlier, @whole(), @unread(from), part, @unread(place))
+  }
+
   var ahead = place
-  if @next_visible(edit ahead, max(room, ample_room)) is none { place = ahead }
+  if @next_visible(edit ahead, max(room, ample_room)) is none {
+    prove every lines: [[u8]] {
+      if @is_shown_up_to(lines, place) { @is_shown_up_to(lines, ahead) }
+    } by {
+      leaving_blanks(lines, @whole(), @unread(place), @unread(ahead))
+    }
+
+    place = ahead
+  }
+
   part
 }
 
@@ -70,15 +101,31 @@ fn Script.next_visible(self, edit place: Place, room: Int) -> Text? {
   claim if succeeds and result is some(part) { 1 <= part.size <= room and is_inert(part) }
   claim if room >= ample_room { succeeds }
 
+  // Only blanks are passed over.
+  claim if succeeds {
+    match result {
+      some(part) => skips_blanks(@unread(old place), reading.plain(part) + @unread(place))
+      none => skips_blanks(@unread(old place), @unread(place))
+    }
+  }
+
+  spec first = @unread(place)
   while not @is_end(place) {
+    invariant @has(place) and skips_blanks(first, @unread(place))
+
+    spec before = @unread(place)
     if place.at == place.paragraph_end {
       place = @paragraph_from(place.at + "\n".size, place.style)
+      prove before == "\n" + @unread(place)
+      proof skipping_more(first, "\n", @unread(place))
       continue
     }
 
     piece = first_piece(@text[place.at..place.paragraph_end], room, edit place.style)
     place.at += piece.body.size
+    prove before == reading.plain(piece.body) + @unread(place)
     if piece.is_visible() { return piece.opening + piece.body }
+    proof skipping_more(first, reading.plain(piece.body), @unread(place))
   }
 
   none
@@ -86,7 +133,7 @@ fn Script.next_visible(self, edit place: Place, room: Int) -> Text? {
 
 fn Script.paragraph_from(self, at: Size, style: Style) -> Place {
   require @text.is_boundary(at)
-  claim @has(result)
+  claim @has(result) and @unread(result) == as_read(@text.bytes[at..])
 
   Place { at, paragraph_end: at + @text.bytes[at..].find_or_end('\n'), style }
 }

@@ -1,5 +1,5 @@
 // Splits a message into parts that each fit on a line.
-part resuming
+part resuming, proofs/resuming
 
 import unicode
 import ./formatting { Style }

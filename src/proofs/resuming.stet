@@ -1,0 +1,74 @@
+// Why a reader misses nothing, however the room changes.
+part of splitting
+
+spec fn as_read(text: [u8]) -> [u8] {
+  text.parts('\n').flat_map(line => reading.plain(line) + "\n")
+}
+
+// All that there is to read.
+pub spec fn Script.whole(self) -> [u8] { as_read(@text) }
+
+// What's left to read from this place.
+spec fn Script.unread(self, place: Place) -> [u8] {
+  if not @has(place) { return [] }
+  later: [u8] = if place.paragraph_end < @text.size {
+    as_read(@text.bytes[place.paragraph_end + 1..])
+  } else {
+    []
+  }
+
+  reading.plain(@text.bytes[place.at..place.paragraph_end]) + "\n" + later
+}
+
+// The lines show all that comes before this place, once and in order.
+pub spec fn Script.is_shown_up_to(self, lines: [[u8]], place: Place) -> Bool {
+  leaves(lines, @whole(), @unread(place))
+}
+
+spec fn leaves(lines: [[u8]], whole: [u8], unread: [u8]) -> Bool {
+  unread.size <= whole.size
+    and whole[whole.size - unread.size..] == unread
+    and reading.shows_whole(lines, whole[..whole.size - unread.size])
+}
+
+// `now` is `was` without some blanks at its start.
+spec fn skips_blanks(was: [u8], now: [u8]) -> Bool {
+  now.size <= was.size
+    and was[was.size - now.size..] == now
+    and reading.is_blank(was[..was.size - now.size])
+}
+
+proof fn skipping_more(was: [u8], blanks: [u8], now: [u8]) {
+  require skips_blanks(was, blanks + now), reading.is_blank(blanks)
+  claim skips_blanks(was, now)
+}
+
+proof fn leaving_blanks(lines: [[u8]], whole: [u8], was: [u8], now: [u8]) {
+  require skips_blanks(was, now)
+  claim if leaves(lines, whole, was) { leaves(lines, whole, now) }
+
+  if leaves(lines, whole, was) {
+    reading.blanks_may_be_missing(lines, whole[..whole.size - was.size], was[..was.size - now.size])
+    prove whole[..whole.size - now.size]
+      == whole[..whole.size - was.size] + was[..was.size - now.size]
+  }
+}
+
+proof fn leaving_a_line(lines: [[u8]], whole: [u8], was: [u8], line: [u8], now: [u8]) {
+  require skips_blanks(was, reading.plain(line) + now)
+  claim if leaves(lines, whole, was) { leaves(lines + [line], whole, now) }
+
+  seen = reading.plain(line)
+  leaving_blanks(lines, whole, was, seen + now)
+  if leaves(lines, whole, was) {
+    reading.line_is_shown(lines, whole[..whole.size - now.size - seen.size], line)
+    prove whole[..whole.size - now.size] == whole[..whole.size - now.size - seen.size] + seen
+  }
+}
+
+pub proof fn the_end_leaves_nothing(script: Script, lines: [[u8]], place: Place) {
+  require script.has(place), script.is_end(place), script.is_shown_up_to(lines, place)
+  claim reading.shows_whole(lines, script.whole())
+
+  leaving_blanks(lines, script.whole(), script.unread(place), [])
+}
