@@ -12,12 +12,28 @@ pub type Delivery {
   // Neither check is repeated until what it depends on changes.
   checked_mapping: CaseMapping? = none,
   checked_budget: Size? = none,
+  sent: ProofOnly<List<Line>> = proof_only([]),
 }
   claim @served <= @to.size and every name in @to { is_one_parameter(name) }
   claim @script.has(@start) and every _, place in @places { @script.has(place) }
+  claim if @checked_mapping is some(mapping) { are_distinct(@to, mapping) }
+
+  // Everyone has been sent the text up to their place, once and in order.
+  claim every name: Text {
+    @script.is_shown_up_to(texts_to(@sent, name), @places.get(name) else @start)
+  }
+
+  claim every name in @to[..@served] { @script.is_end(@places.get(name) else @start) }
 
 // Refuses what couldn't be sent to any server.
 pub fn Delivery.new(announcement: Announcement) -> Delivery {
+  claim if succeeds {
+    result.script.whole() == reading.meant(announcement.text)
+      and result.to == announcement.to
+      and result.kind == announcement.kind
+      and result.sent.is_empty()
+  }
+
   Announcement { to, text, kind } = announcement
   check_recipients(to)
   script = Script.new(text)
@@ -25,10 +41,23 @@ pub fn Delivery.new(announcement: Announcement) -> Delivery {
   Delivery { kind, start: script.start(), script, text_size: text.size, to }
 }
 
-pub fn Delivery.is_finished(self) -> Bool { @served == @to.size }
+pub fn Delivery.is_finished(self) -> Bool { @served >= @to.size }
+
+// It's the same message, and the only names that have gone are other spellings of those that stay.
+spec fn Delivery.carries_on(self, earlier: Delivery, mapping: CaseMapping) -> Bool {
+  @script.whole() == earlier.script.whole()
+    and @kind == earlier.kind
+    and (every name in @to { earlier.to.has(name) })
+    and every name in earlier.to {
+      any other in @to { mapping.key(other) == mapping.key(name) }
+    }
+}
 
 // Drops repeated recipients for good, and fails if what's left has no room for one of the others.
 pub fn Delivery.adapt(edit self, bot: Bot, rules: Rules) {
+  claim @carries_on(old self, rules.name_rule()) and @sent == old @sent
+  claim are_distinct(@to, rules.name_rule())
+
   mapping = rules.name_rule()
   if @checked_mapping != mapping {
     // Nobody is further on than those before it, so the spelling that's kept has missed nothing.
@@ -62,24 +91,100 @@ pub fn Delivery.next_line(edit self, bot: Bot, rules: Rules) -> Line? {
     if rules.target_limit(line.kind.command) is :at_most(limit) { line.to.size <= limit }
   }
 
-  @adapt(bot, rules)
-  if @is_finished() { return none }
-
-  budget = line_budget(bot, rules) else panic("adapt found room")
-  var place = @place_of(@to[@served])
-  group = @next_group(place, budget, rules.target_limit(@kind.command))
-  text = @script.next_part(edit place, room_left(budget, @kind, group)) catch splitting.NoRoom {} {
-    fail Refusal.no_room(group)
+  claim @carries_on(old self, rules.name_rule())
+  claim if succeeds and result is some(line) {
+    @sent == old @sent + [line]
+      and line.kind == @kind
+      and (every name in line.to { @to.has(name) })
+      and are_distinct(line.to, rules.name_rule())
+  } else {
+    @sent == old @sent
   }
 
-  for name in group { @places[name] = place }
+  // It only ends once each recipient has been sent the whole message.
+  claim if succeeds and result is none {
+    every name in @to { reading.shows_whole(texts_to(@sent, name), @script.whole()) }
+  }
+
+  @adapt(bot, rules)
+  if @is_finished() {
+    prove every name in @to { reading.shows_whole(texts_to(@sent, name), @script.whole()) } by {
+      splitting.the_end_leaves_nothing(@script, texts_to(@sent, name), @place_of(name))
+    }
+
+    return none
+  }
+
+  budget = line_budget(bot, rules) else panic("adapt found room")
+  place = @place_of(@to[@served])
+  group = @next_group(place, budget, rules.target_limit(@kind.command))
+  (line, reached) = @line_to(group, place, budget)
+  @record(line, reached)
   @pass_served()
-  Line { kind: @kind, to: group, text: text else panic("a place before the end has text after it") }
+  line
+}
+
+// Returns the line that goes on from this place, and where it ends.
+fn Delivery.line_to(self, group: [Text], place: Place, budget: Size) -> (Line, Place) {
+  proved require not group.is_empty() and @script.has(place)
+  proved require every name in group { is_one_parameter(name) and @place_of(name) == place }
+  claim if succeeds {
+    (line, reached) = result
+    line.to == group and line.kind == @kind and line.wire().size <= budget and @script.has(reached)
+  }
+
+  claim if succeeds {
+    (line, reached) = result
+    every name in group {
+      @script.is_shown_up_to(texts_to(@sent, name) + [line.text.bytes], reached)
+    }
+  }
+
+  var reached = place
+  part = @script.next_part(
+    edit reached,
+    room_left(budget, @kind, group),
+  ) catch splitting.NoRoom {} {
+    fail Refusal.no_room(copy group)
+  }
+
+  text = part else panic("only the end has no text after it")
+  prove every name in group {
+    @script.is_shown_up_to(texts_to(@sent, name) + [text.bytes], reached)
+  } by {
+    splitting.going_on(@script, texts_to(@sent, name), place, text, reached)
+    prove @script.is_shown_up_to(texts_to(@sent, name), place)
+  }
+
+  (Line { kind: @kind, to: copy group, text }, reached)
+}
+
+fn Delivery.record(edit self, line: Line, reached: Place) {
+  proved require @script.has(reached)
+  proved require every name in line.to {
+    @script.is_shown_up_to(texts_to(@sent, name) + [line.text.bytes], reached)
+  }
+
+  proved require every name in @to[..@served] { not line.to.has(name) }
+  claim @sent == old @sent + [line]
+
+  for at, name in line.to {
+    invariant every other: Text {
+      @places.get(other)
+        == if line.to[..at].has(other) { reached } else { (old @places).get(other) }
+    }
+
+    @places[name] = reached
+  }
+
+  @sent = proof_only(@sent + [line])
 }
 
 // Groups recipients as `encode` would for what's left, but only those that are at this place.
 fn Delivery.next_group(self, place: Place, budget: Size, limit: TargetLimit) -> List<Text> {
-  proved require @served < @to.size and @script.has(place)
+  proved require @served < @to.size and place == @place_of(@to[@served])
+  claim 1 <= result.size <= @to.size - @served and result == @to[@served..@served + result.size]
+  claim limit.allows(result.size) and every name in result { @place_of(name) == place }
 
   // The marks for NUL and the CTCP byte make the script longer than the text that `encode`
   // measures.

@@ -1,5 +1,5 @@
 // Turns an announcement into the lines that the bot sends.
-part delivery, proofs/encoding
+part delivery, proofs/delivery, proofs/encoding
 
 import json { Json }
 import ./names { CaseMapping }

@@ -39,31 +39,11 @@ pub fn Script.next_part(self, edit place: Place, room: Int) -> Text? {
   claim if room >= ample_room { succeeds }
 
   // The line goes on from just where the earlier ones left off.
-  claim if succeeds and result is some(part) {
-    every earlier: [[u8]] {
-      if @is_shown_up_to(earlier, old place) { @is_shown_up_to(earlier + [part.bytes], place) }
-    }
-  }
+  claim if succeeds and result is some(part) { @goes_on(old place, part, place) }
 
-  spec from = place
   part = try @next_visible(edit place, room)
-  prove every earlier: [[u8]] {
-    if @is_shown_up_to(earlier, from) { @is_shown_up_to(earlier + [part.bytes], place) }
-  } by {
-    leaving_a_line(earlier, @whole(), @unread(from), part, @unread(place))
-  }
-
   var ahead = place
-  if @next_visible(edit ahead, max(room, ample_room)) is none {
-    prove every lines: [[u8]] {
-      if @is_shown_up_to(lines, place) { @is_shown_up_to(lines, ahead) }
-    } by {
-      leaving_blanks(lines, @whole(), @unread(place), @unread(ahead))
-    }
-
-    place = ahead
-  }
-
+  if @next_visible(edit ahead, max(room, ample_room)) is none { place = ahead }
   part
 }
 

@@ -25,6 +25,30 @@ pub spec fn Script.is_shown_up_to(self, lines: [[u8]], place: Place) -> Bool {
   leaves(lines, @whole(), @unread(place))
 }
 
+// The line shows what's between the two places, but for blanks at either end.
+pub spec fn Script.goes_on(self, from: Place, line: [u8], to: Place) -> Bool {
+  any middle: Place {
+    skips_blanks(@unread(from), reading.plain(line) + @unread(middle))
+      and skips_blanks(@unread(middle), @unread(to))
+  }
+}
+
+pub proof fn going_on(script: Script, earlier: [[u8]], from: Place, line: [u8], to: Place) {
+  require script.goes_on(from, line, to)
+  claim if script.is_shown_up_to(earlier, from) { script.is_shown_up_to(earlier + [line], to) }
+
+  prove every middle: Place {
+    if skips_blanks(script.unread(from), reading.plain(line) + script.unread(middle))
+        and skips_blanks(script.unread(middle), script.unread(to))
+        and script.is_shown_up_to(earlier, from) {
+      script.is_shown_up_to(earlier + [line], to)
+    }
+  } by {
+    leaving_a_line(earlier, script.whole(), script.unread(from), line, script.unread(middle))
+    leaving_blanks(earlier + [line], script.whole(), script.unread(middle), script.unread(to))
+  }
+}
+
 spec fn leaves(lines: [[u8]], whole: [u8], unread: [u8]) -> Bool {
   unread.size <= whole.size
     and whole[whole.size - unread.size..] == unread
