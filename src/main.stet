@@ -155,6 +155,7 @@ type Live { outbox: Outbox, learned: Session = Session.new(), exit_code: u8 = 0 
 
 fn run_live(options: LiveOptions) -> u8 {
   claim never uses Stdout except [send_now]
+  claim never uses send_now except [Live.send_due]
 
   var live = Live { outbox: Outbox.new(Pace.new(options.burst, options.interval)) }
   live.send_all() catch e {
@@ -206,6 +207,10 @@ fn Live.take_in(edit self, line_number: Int, line: [u8], has_ending: Bool) {
 
 // Prints all that may go now. If a line is waiting only for the pace, returns how long it has to.
 fn Live.send_due(edit self) -> Duration? {
+  // All that's printed is what the outbox has just let go, for all that's been learned so far.
+  claim before send_now(line) { last Outbox.next returned :print(due) and due == line }
+  claim before Outbox.next(_, known, _) { identical(known, old @learned) }
+
   loop {
     match @outbox.next(@learned, Instant(Clock.monotonic_micros())) {
       :print(line) => {
