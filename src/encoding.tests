@@ -189,3 +189,33 @@ test "only those who still wait need room, but all of them do" {
   expect delivery.next_line(known_bot(), limits(512)) is not none
   expect delivery.next_line(known_bot(), limits(each(1, 99))) fails :no_room(_)
 }
+
+type TightLineLimit = Int where 40 <= it <= 130
+
+test "however tight the limits get, a delivery ends in a refusal or with everyone's whole text" (
+  given: List<Name>,
+  atoms: List<Atom>,
+  changes: List<(TightLineLimit, MaxTargets)>,
+) {
+  text = client.message_of(atoms) + "!"
+  to = given + [:ann]
+  announcement = Announcement { to: to.map(name => name.spelling), text }
+  rules =
+    changes.map(((line_limit, max_targets)) => limits(line_limit, max_targets)) + [limits(512)]
+  lines = delivered(announcement, rules) catch Refusal(refusal) {
+    expect refusal is :no_room([name])
+      and changes.any(((limit, _)) => limit < "{prefix}PRIVMSG {name} :\r\n".size + 40)
+    return
+  }
+
+  for person in Set.of(to.map(name => name.person)) {
+    spelling =
+      to.first_where(name => name.person == person)?.spelling else panic("it's in the list")
+    screen = lines.filter_map(line => {
+      (targets, body) = line.trim_prefix("PRIVMSG ").trim_suffix("\r\n").cut_text(" :")
+      if targets.split(',').has(spelling) { copy (try body) } else { none }
+    })
+
+    expect client.shows_whole(screen, text)
+  }
+}
