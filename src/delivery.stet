@@ -153,7 +153,6 @@ fn Delivery.line_to(self, group: [Text], place: Place, budget: Size) -> (Line, P
     @script.is_shown_up_to(texts_to(@sent, name) + [text.bytes], reached)
   } by {
     splitting.going_on(@script, texts_to(@sent, name), place, text, reached)
-    prove @script.is_shown_up_to(texts_to(@sent, name), place)
   }
 
   (Line { kind: @kind, to: copy group, text }, reached)

@@ -65,6 +65,8 @@ pub fn Outbox.next(edit self, learned: Session, now: Instant) -> Step {
 
 // Returns none if everyone has the whole text. The pace allows a line in `delay` microseconds.
 fn Entry.next(edit self, bot: Bot, rules: Rules, delay: Int, may_change: Bool) -> Step? {
+  claim if result is some(:print(_)) { delay <= 0 }
+
   edit delivery = match edit @work {
     :deliver(delivery) => delivery
     :refuse(reason) => return :report(@report(reason))

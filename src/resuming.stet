@@ -96,8 +96,6 @@ fn Script.next_visible(self, edit place: Place, room: Int) -> Text? {
     spec before = @unread(place)
     if place.at == place.paragraph_end {
       place = @paragraph_from(place.at + "\n".size, place.style)
-      prove before == "\n" + @unread(place)
-      proof skipping_more(first, "\n", @unread(place))
       continue
     }
 

@@ -70,29 +70,14 @@ proof fn skipping_more(was: [u8], blanks: [u8], now: [u8]) {
 proof fn leaving_blanks(lines: [[u8]], whole: [u8], was: [u8], now: [u8]) {
   require skips_blanks(was, now)
   claim if leaves(lines, whole, was) { leaves(lines, whole, now) }
-
-  if leaves(lines, whole, was) {
-    reading.blanks_may_be_missing(lines, whole[..whole.size - was.size], was[..was.size - now.size])
-    prove whole[..whole.size - now.size]
-      == whole[..whole.size - was.size] + was[..was.size - now.size]
-  }
 }
 
 proof fn leaving_a_line(lines: [[u8]], whole: [u8], was: [u8], line: [u8], now: [u8]) {
   require skips_blanks(was, reading.plain(line) + now)
   claim if leaves(lines, whole, was) { leaves(lines + [line], whole, now) }
-
-  seen = reading.plain(line)
-  leaving_blanks(lines, whole, was, seen + now)
-  if leaves(lines, whole, was) {
-    reading.line_is_shown(lines, whole[..whole.size - now.size - seen.size], line)
-    prove whole[..whole.size - now.size] == whole[..whole.size - now.size - seen.size] + seen
-  }
 }
 
 pub proof fn the_end_leaves_nothing(script: Script, lines: [[u8]], place: Place) {
   require script.has(place), script.is_end(place), script.is_shown_up_to(lines, place)
   claim reading.shows_whole(lines, script.whole())
-
-  leaving_blanks(lines, script.whole(), script.unread(place), [])
 }
