@@ -5,7 +5,8 @@
   printed, pace and all, so one that's accepted always starts. The alternative is as soon as the one
   before it has finished, which would judge it by older rules.
 - **What if the server's rule for names changes partway, and makes two recipients one?** The ticket
-  only drops repeats at the start. To keep rule 4, the later spelling is dropped too, with no report.
+  only drops repeats at the start. To keep rule 4, the later spelling is dropped too, with no
+  report.
 
 ## Rules that must always hold
 1. No line loses its ending: it fits the server's limit after the bot's prefix is added.
@@ -71,7 +72,8 @@
 
 **Running live**
 - A refusal that no server could change, such as bad JSON or a bad name, waits for the server and
-  for earlier announcements, but not for the pace. Once the input has ended, no refusal waits for it.
+  for earlier announcements, but not for the pace. Once the input has ended, no refusal waits for
+  the pace.
 - The rest of an announcement is dropped as soon as a change leaves it no room, even if the room
   would come back. Changes during a greeting only count once the server is ready.
 - When the rest is grouped again, the room that its text needs is that of what's left, with the
