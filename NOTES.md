@@ -1,17 +1,17 @@
 # Notes
 
 ## Open questions
-- **When does an announcement's turn come in `live`?** It's taken to be when its first line could be
-  printed, pace and all, so one that's accepted always starts. The alternative is as soon as the one
-  before it has finished, which would judge it by older rules.
-- **What if the server's rule for names changes partway, and makes two recipients one?** The ticket
-  only drops repeats at the start. To keep rule 4, the later spelling is dropped too, with no
-  report.
+- **Should formatting that a label leaves on carry into the text?** The ticket puts nothing between
+  the two, but then a bold label would turn bold text plain. To keep rule 6, a reset (0x0F) follows
+  such a label. One also parts a label from text that its last color code would swallow.
+- **What if a label has a CR, an LF, a NUL or the CTCP byte?** Sending it as it was given would break
+  rule 3, so the announcement is refused. The alternative is to send U+FFFD for each, but then the
+  lines wouldn't begin with the label that readers filter by.
 
 ## Rules that must always hold
 1. No line loses its ending: it fits the server's limit after the bot's prefix is added.
 2. No character is cut in two.
-3. Nothing in a message, or in a recipient's name, is ever taken for a command.
+3. Nothing in a message, a label or a recipient's name is ever taken for a command.
 4. Every recipient gets one copy, however many ways its name is spelled.
 5. No line names more recipients than the server allows.
 6. Everything visible in a message arrives, in order, and formatted as it was written.
@@ -21,6 +21,9 @@
 10. Each line that `live` prints fits the prefix and the limits that are known at that moment.
 11. Whatever changes while `live` sends an announcement, each recipient gets the whole text once, in
     order and formatted as written, or the announcement is reported.
+12. Every line of a labeled announcement begins with its label, also after `live` splits the rest
+    again.
+13. Labels change nothing about the lines of an announcement that has none.
 
 ## Other rules
 **Learning from a session**
@@ -70,10 +73,21 @@
 - A line that would have only spaces and codes isn't sent, unless a space can be seen: it has a
   background color, or is reversed, underlined or struck through.
 
+**Labels**
+- A label's bytes come off a line's room first, as those of `ACTION ` do. The rules for grouping,
+  splitting and lack of room apply to what's left.
+- The reset after a label that leaves formatting on is on every line, and counts as the label's.
+- If a label leaves none on, but ends in a color code that a line's first characters would lengthen,
+  as a digit would a bare 0x03, just that line has a reset. It counts as reopened formatting does.
+- A label alone doesn't make a line worth sending, or a text worth accepting.
+- An empty label is the same as none. One that isn't a string, even `null`, is refused.
+
 **Running live**
-- A refusal that no server could change, such as bad JSON or a bad name, waits for the server and
-  for earlier announcements, but not for the pace. Once the input has ended, no refusal waits for
-  the pace.
+- An announcement's turn comes when its first line could be printed, pace and all.
+- If a new rule for names makes two recipients one, the later spelling is dropped with no report.
+- A refusal that no server could change, such as bad JSON, a bad name or a bad label, waits for the
+  server and for earlier announcements, but not for the pace. Once the input has ended, no refusal
+  waits for the pace.
 - The rest of an announcement is dropped as soon as a change leaves it no room, even if the room
   would come back. Changes during a greeting only count once the server is ready.
 - When the rest is grouped again, the room that its text needs is that of what's left, with the
