@@ -16,24 +16,25 @@ pub table Kind | command: Command | before_text: Str | after_text: Str {
   action       | :privmsg         | "\u{1}ACTION "   | "\u{1}"
 }
 
-pub data Announcement { to: List<Text>, text: Text, kind: Kind = :privmsg }
+pub data Announcement { to: List<Text>, text: Text, kind: Kind = :privmsg, label: Text = "" }
 
 pub Announcement is Json
 
-pub type Refusal = no_recipients | bad_recipient(Text) | no_text | no_room(List<Text>)
+pub type Refusal = no_recipients | bad_recipient(Text) | bad_label | no_text | no_room(List<Text>)
 
 pub fn Refusal.reason(self) -> Text {
   match self {
     :no_recipients => "there are no recipients"
     :bad_recipient(name) => "{json.quote(name)} can't be a recipient's name"
+    :bad_label => "a label can't have a line break, a NUL or the CTCP byte"
     :no_text => "there's no text to show"
     :no_room(group) => "a line to {group.join(",")} has no room for the text"
   }
 }
 
-pub type Line { pub readonly kind: Kind, pub readonly to: List<Text>, text: Text }
+pub type Line { pub readonly kind: Kind, pub readonly to: List<Text>, label: Text, text: Text }
   claim not @to.is_empty() and every name in @to { is_one_parameter(name) }
-  claim splitting.is_inert(@text)
+  claim splitting.is_inert(@label) and splitting.is_inert(@text)
 
 spec fn is_one_parameter(name: [u8]) -> Bool {
   name.size > 0
@@ -55,16 +56,16 @@ pub fn Line.wire(self) -> Text {
 
   // It says what the Line does, so what's proved of Lines is true of what's sent.
   claim result == match @kind {
-    :privmsg => "PRIVMSG " + @to.join(",") + " :" + @text + "\r\n"
-    :notice => "NOTICE " + @to.join(",") + " :" + @text + "\r\n"
-    :action => "PRIVMSG " + @to.join(",") + " :\u{1}ACTION " + @text + "\u{1}\r\n"
+    :privmsg => "PRIVMSG " + @to.join(",") + " :" + @label + @text + "\r\n"
+    :notice => "NOTICE " + @to.join(",") + " :" + @label + @text + "\r\n"
+    :action => "PRIVMSG " + @to.join(",") + " :\u{1}ACTION " + @label + @text + "\u{1}\r\n"
   }
 
-  frame(@kind, @to, @text)
+  frame(@kind, @to, @label, @text)
 }
 
-fn frame(kind: Kind, to: [Text], text: Str) -> Text {
-  "{kind.command.word} {to.join(",")} :{kind.before_text}{text}{kind.after_text}\r\n"
+fn frame(kind: Kind, to: [Text], label: Str, text: Str) -> Text {
+  "{kind.command.word} {to.join(",")} :{kind.before_text}{label}{text}{kind.after_text}\r\n"
 }
 
 // The texts that the server relays to the recipient that has this key. A line that names it twice
@@ -137,12 +138,13 @@ pub fn encode(announcement: Announcement, bot: Bot, rules: Rules) -> List<Line> 
     }
   }
 
-  Announcement { to, text, kind } = announcement
+  Announcement { to, text, kind, label: given_label } = announcement
   check_recipients(to)
+  label = label_to_send(given_label)
 
   budget = line_budget(bot, rules) else fail Refusal.no_room(to)
   limit = rules.target_limit(kind.command)
-  shared_room = room_left(budget, kind, [])
+  shared_room = room_left(budget, kind, [], label)
   mapping = rules.name_rule()
   groups = recipients.group(
     recipients.without_repeats(to, mapping),
@@ -161,7 +163,7 @@ pub fn encode(announcement: Announcement, bot: Bot, rules: Rules) -> List<Line> 
     }
 
     spec before = lines
-    added = lines_to(group, kind, text, budget)
+    added = lines_to(group, kind, label, text, budget)
     prove every name in to {
       is_served(groups[..at + 1], before + added, mapping, mapping.key(name), text)
     } by {
@@ -184,6 +186,11 @@ fn check_recipients(to: [Text]) {
   }
 }
 
+fn label_to_send(given: Str) -> Text {
+  if given.bytes.any(byte => byte is '\r' | '\n' | 0x00 | 0x01) { fail Refusal.bad_label }
+  given
+}
+
 // The most that a line may take as it's sent, or none if the prefix alone is over the limit.
 fn line_budget(bot: Bot, rules: Rules) -> Size? {
   Size.of(rules.line_limit - session.prefix_size(bot, rules))
@@ -195,7 +202,7 @@ fn room_kept_for_text(text_size: Int, shared_room: Int) -> Int {
   max(min(text_size, shared_room / 2), splitting.ample_room)
 }
 
-fn room_left(budget: Size, kind: Kind, group: [Text]) -> Int {
+fn room_left(budget: Size, kind: Kind, group: [Text], label: Str) -> Int {
   claim result
     == budget
       - kind.command.word.size
@@ -203,11 +210,13 @@ fn room_left(budget: Size, kind: Kind, group: [Text]) -> Int {
       - kind.after_text.size
       - "  :\r\n".size
       - group.join(",").size
+      - label.size
 
-  budget - frame(kind, group, "").size
+  budget - frame(kind, group, "", "").size - label.size
 }
 
-fn lines_to(group: [Text], kind: Kind, text: Str, budget: Size) -> List<Line> {
+fn lines_to(group: [Text], kind: Kind, label: Str, text: Str, budget: Size) -> List<Line> {
+  proved require splitting.is_inert(label)
   proved require not group.is_empty() and every name in group { is_one_parameter(name) }
   claim if succeeds {
     every line in result { line.wire().size <= budget }
@@ -218,7 +227,7 @@ fn lines_to(group: [Text], kind: Kind, text: Str, budget: Size) -> List<Line> {
   }
 
   claim if succeeds { not result.is_empty() }
-  claim if room_left(budget, kind, group) >= splitting.ample_room
+  claim if room_left(budget, kind, group, label) >= splitting.ample_room
       and not reading.is_blank(reading.meant(text)) {
     succeeds
   }
@@ -227,10 +236,9 @@ fn lines_to(group: [Text], kind: Kind, text: Str, budget: Size) -> List<Line> {
     reading.shows_whole(result.map(line => line.text.bytes), reading.meant(text))
   }
 
-  parts = splitting.split(text, room_left(budget, kind, group)) catch splitting.NoRoom {} {
-    fail Refusal.no_room(copy group)
-  }
+  room = room_left(budget, kind, group, label)
+  parts = splitting.split(text, room) catch splitting.NoRoom {} { fail Refusal.no_room(copy group) }
 
   if parts.is_empty() { fail Refusal.no_text }
-  parts.map(part => Line { kind, to: copy group, text: part })
+  parts.map(part => Line { kind, to: copy group, label, text: part })
 }

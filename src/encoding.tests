@@ -54,6 +54,19 @@ test "what can't be sent is refused" {
   expect sent(Announcement { to: ["#a"], text: "hi" }, Rules { line_limit: 1 }) fails :no_room(_)
 }
 
+test "a label's bytes come off the room" {
+  full = Announcement { to: ["#a"], label: "é".repeat(238), text: "abc" }
+  expect sent(full).map(line => (prefix + line).size) == [512, 511]
+  expect sent(Announcement { ..full, label: "é".repeat(239) }) fails :no_room(_)
+}
+
+test "a label that could frame a command is refused" {
+  label = each("a\r\nQUIT :", "a\n", "\r", "\u{0}", "\u{1}DCC SEND ")
+  hostile = Announcement { to: ["#a"], label, text: "hi", kind: each(Kind.all) }
+  expect sent(hostile) fails :bad_label
+  expect accept(hostile, Rules {}) fails :bad_label
+}
+
 // Spellings with the same `person` are one recipient to an rfc1459 server.
 table Name   | spelling: Str                 | person: Int {
   ann        | "ann["                        | 0

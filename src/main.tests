@@ -193,6 +193,7 @@ test "each reason for a refusal is reported, with the queue's name" with scenari
     `{"to": [], "text": "hi"}`,
     `{"to": ["#a"], "text": " \n\u0002"}`,
     json.encode(Announcement { to: ["#a", long_name], text: "hi" }),
+    `{"to": ["#a"], "label": "\r\nQUIT :", "text": "hi"}`,
   ]
 
   with_tool(() => {
@@ -203,6 +204,7 @@ test "each reason for a refusal is reported, with the queue's name" with scenari
       "linebudget: queue:1: not sent: there are no recipients",
       "linebudget: queue:2: not sent: there's no text to show",
       "linebudget: queue:3: not sent: a line to {long_name} has no room for the text",
+      "linebudget: queue:4: not sent: a label can't have a line break, a NUL or the CTCP byte",
     ]
   })
 }
@@ -439,7 +441,9 @@ const motd_end = ":s 376 bot :End of MOTD"
 const release_news =
   "Version 2.0 is out, with faster builds, smaller downloads, a new theme and many fixes."
 
-fn entry(take to: List<Text>, text: Str) -> Text { json.encode(Announcement { to, text }) }
+fn entry(take to: List<Text>, text: Str, label: Str = "") -> Text {
+  json.encode(Announcement { to, text, label })
+}
 
 fn expect_live(options: Str, input: [Text], output: [Text], reports: [Text] = []) {
   with_tool(() => {
@@ -651,6 +655,119 @@ test "if live can't print, it reports the line that was lost and all after it" w
       "linebudget: -:4: not sent: the command had to stop",
     ]
   })
+}
+
+// Expects the same lines and reasons from encode and from live, under the limits in these tokens.
+fn expect_both(tokens: Str, queue: [Text], output: [Text], reasons: [Text] = []) {
+  greeting = log_of([addressed_welcome, ":s 005 bot {tokens} :are supported", motd_end])
+  scenarios.run(main, autostart: false, files: [("session", greeting)], () => {
+    encoded = run_command("encode session", input: log_of(queue))
+    for result in [encoded, run_command("live", input: greeting + log_of(queue))] {
+      expect result.exit_code == if reasons.is_empty() { 0 } else { 1 }
+      expect result.stdout == log_of(output)
+      expect result.stderr.lines().map(line => copy (line.cut_text(": not sent: ").1 else line))
+        == reasons
+    }
+  })
+}
+
+test "a label begins every line, and an empty one is the same as none" with scenarios {
+  queue = [entry(["#a"], release_news, label: "[release] "), entry(["#a"], release_news, label: "")]
+  expect_both("LINELEN=100", queue, [
+    "PRIVMSG #a :[release] Version 2.0 is out, with faster builds, smaller ",
+    "PRIVMSG #a :[release] downloads, a new theme and many fixes.",
+    "PRIVMSG #a :Version 2.0 is out, with faster builds, smaller downloads, a new ",
+    "PRIVMSG #a :theme and many fixes.",
+  ])
+}
+
+test "a label is sent as it was given, in each kind of announcement" with scenarios {
+  queue: List<Text> = [
+    `{"to": ["#a"], "kind": "action", "label": "[CI] ", "text": "builds\n\n  \ntests"}`,
+    `{"to": ["bob"], "kind": "notice", "label": "\u0002\u000303[CI]\u000f ", `
+      + `"text": "built\ntested"}`,
+    `{"to": ["#a"], "label": ">", "text": "quoted"}`,
+  ]
+
+  expect_both("LINELEN=512", queue, [
+    "PRIVMSG #a :\u{1}ACTION [CI] builds\u{1}",
+    "PRIVMSG #a :\u{1}ACTION [CI] tests\u{1}",
+    "NOTICE bob :\u{2}\u{3}03[CI]\u{f} built",
+    "NOTICE bob :\u{2}\u{3}03[CI]\u{f} tested",
+    "PRIVMSG #a :>quoted",
+  ])
+}
+
+test "recipients are grouped in the room that a label leaves" with scenarios {
+  queue = [
+    entry(["#a", "#b", "#A", "#c", "#d"], "Open", label: "[café] "),
+    entry(["#a", "#b", "#c", "#d"], "Open"),
+  ]
+
+  expect_both("LINELEN=87 TARGMAX=PRIVMSG:4", queue, [
+    "PRIVMSG #a,#b :[café] Open",
+    "PRIVMSG #c,#d :[café] Open",
+    "PRIVMSG #a,#b,#c,#d :Open",
+  ])
+}
+
+test "a label has to be a string, leave room and come with text" with scenarios {
+  queue: List<Text> = [
+    `{"to": ["#a"], "label": "[release announcements] ", "text": "no room"}`,
+    `{"to": ["#a"], "label": "[CI] ", "text": " \n"}`,
+    `{"to": ["#a"], "label": 7, "text": "not a string"}`,
+    `{"to": ["#a"], "label": null, "text": "not a string"}`,
+    `{"to": ["#a"], "text": null}`,
+    `{"to": ["#a"], "label": "[CI] ", "text": "ok"}`,
+  ]
+
+  expect_both(
+    "LINELEN=58",
+    queue,
+    ["PRIVMSG #a :[CI] ok"],
+    [
+      "a line to #a has no room for the text",
+      "there's no text to show",
+      `"label": must be a string`,
+      `"label": is null`,
+      `"text": is null`,
+    ],
+  )
+}
+
+test "live keeps the label when it splits the rest again" with scenarios {
+  text = "Version 2.0 is out, with \u{2}faster builds, smaller downloads, a new theme, "
+    + "better search and clearer errors\u{2} as well as many fixes."
+  input: List<Text> = [
+    addressed_welcome,
+    ":s 005 bot LINELEN=110 :are supported",
+    motd_end,
+    entry(["#a"], text, label: "[release] "),
+    ":s 396 bot project/example/bots/announcer :is now your host",
+  ]
+
+  expect_live("--burst 1 --interval 1000", input, [
+    "PRIVMSG #a :[release] Version 2.0 is out, with \u{2}faster builds, smaller downloads, a new ",
+    "PRIVMSG #a :[release] \u{2}theme, better search and clearer errors\u{2} as ",
+    "PRIVMSG #a :[release] well as many fixes.",
+  ])
+}
+
+test "live drops the rest if its label leaves it no room" with scenarios {
+  input: List<Text> = [
+    addressed_welcome,
+    motd_end,
+    entry(["#a"], "one\ntwo", label: "[release announcements] "),
+    entry(["#a"], "three"),
+    ":s 005 bot LINELEN=58 :are supported",
+  ]
+
+  expect_live(
+    "--burst 1 --interval 1000",
+    input,
+    ["PRIVMSG #a :[release announcements] one", "PRIVMSG #a :three"],
+    ["3: partly sent: a line to #a has no room for the text"],
+  )
 }
 
 type Happening =
