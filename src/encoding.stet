@@ -8,6 +8,7 @@ import ./recipients
 import ./server { Command, Rules, TargetLimit }
 import ./session { Bot }
 import ./splitting { Place, Script }
+import ./formatting
 
 // An action is a CTCP request, and each of its lines has to be a whole one.
 pub table Kind | command: Command | before_text: Str | after_text: Str {
@@ -186,9 +187,10 @@ fn check_recipients(to: [Text]) {
   }
 }
 
+// Each line's text expects to start with no formatting, and its codes would undo the label's.
 fn label_to_send(given: Str) -> Text {
   if given.bytes.any(byte => byte is '\r' | '\n' | 0x00 | 0x01) { fail Refusal.bad_label }
-  given
+  formatting.closed(given)
 }
 
 // The most that a line may take as it's sent, or none if the prefix alone is over the limit.

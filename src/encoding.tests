@@ -67,6 +67,20 @@ test "a label that could frame a command is refused" {
   expect accept(hostile, Rules {}) fails :bad_label
 }
 
+test "formatting that a label leaves on doesn't reach the text" {
+  label = each("\u{2}[CI] ", "\u{3}4,8[CI] ", "[CI]\u{3}4", "[CI]\u{3}04,")
+  expect sent(Announcement { to: ["#a"], label, text: "1 \u{2}a\nb" })
+    == ["PRIVMSG #a :{label}\u{f}1 \u{2}a\r\n", "PRIVMSG #a :{label}\u{f}\u{2}b\r\n"]
+
+  full = Announcement { to: ["#a"], label, text: "x".repeat(478 - label.size) }
+  expect sent(full)[1] == "PRIVMSG #a :{label}\u{f}x\r\n"
+}
+
+test "nothing is added to a label that ends its own formatting" {
+  label = each("\u{2}[CI]\u{2} ", "\u{3}4,8[CI]\u{3} ", "\u{3}4[CI]\u{3}", "\u{1f}[CI]\u{f}")
+  expect sent(Announcement { to: ["#a"], label, text: "hi" }) == ["PRIVMSG #a :{label}hi\r\n"]
+}
+
 // Spellings with the same `person` are one recipient to an rfc1459 server.
 table Name   | spelling: Str                 | person: Int {
   ann        | "ann["                        | 0

@@ -123,6 +123,13 @@ fn Style.apply(edit self, effect: Effect) {
   }
 }
 
+// Returns the text, with a reset after it if it leaves any formatting on.
+pub fn closed(text: Str) -> Text {
+  var style = Style.plain()
+  style.follow(text)
+  if style == Style.plain() { text } else { "{text}{Char(reset_byte)}" }
+}
+
 // True if a line with this text has a space that can be seen, as in a bar or a picture.
 pub fn has_visible_space(text: Str) -> Bool {
   var style = Style.plain()
