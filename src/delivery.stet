@@ -3,7 +3,6 @@ part of encoding
 
 pub type Delivery {
   kind: Kind,
-  label: Text,
   script: Script,
   text_size: Size,
   start: Place,
@@ -16,7 +15,7 @@ pub type Delivery {
   sent: ProofOnly<List<Line>> = proof_only([]),
 }
   claim @served <= @to.size and every name in @to { is_one_parameter(name) }
-  claim splitting.is_inert(@label)
+  claim splitting.is_inert(@script.label)
   claim @script.has(@start) and every _, place in @places { @script.has(place) }
   claim if @checked_mapping is some(mapping) { are_distinct(@to, mapping) }
 
@@ -36,12 +35,11 @@ pub fn Delivery.new(announcement: Announcement) -> Delivery {
       and result.sent.is_empty()
   }
 
-  Announcement { to, text, kind, label: given_label } = announcement
+  Announcement { to, text, kind, label } = announcement
   check_recipients(to)
-  label = label_to_send(given_label)
-  script = Script.new(text)
+  script = Script.new(text, label_to_send(label))
   if not script.has_text() { fail Refusal.no_text }
-  Delivery { kind, label, start: script.start(), script, text_size: text.size, to }
+  Delivery { kind, start: script.start(), script, text_size: text.size, to }
 }
 
 pub fn Delivery.is_finished(self) -> Bool { @served >= @to.size }
@@ -76,7 +74,7 @@ pub fn Delivery.adapt(edit self, bot: Bot, rules: Rules) {
 
   // A group of several always leaves ample room, so it's enough to try each name alone.
   for name in @to[@served..] {
-    if not @script.fits(@place_of(name), room_left(budget, @kind, [name], @label)) {
+    if not @script.fits(@place_of(name), room_left(budget, @kind, [name], @script.label)) {
       fail Refusal.no_room([name])
     }
   }
@@ -146,7 +144,7 @@ fn Delivery.line_to(self, group: [Text], place: Place, budget: Size) -> (Line, P
   var reached = place
   part = @script.next_part(
     edit reached,
-    room_left(budget, @kind, group, @label),
+    room_left(budget, @kind, group, @script.label),
   ) catch splitting.NoRoom {} {
     fail Refusal.no_room(copy group)
   }
@@ -158,7 +156,7 @@ fn Delivery.line_to(self, group: [Text], place: Place, budget: Size) -> (Line, P
     splitting.going_on(@script, texts_to(@sent, name), place, text, reached)
   }
 
-  (Line { kind: @kind, to: copy group, label: @label, text }, reached)
+  (Line { kind: @kind, to: copy group, label: @script.label, text }, reached)
 }
 
 fn Delivery.record(edit self, line: Line, reached: Place) {
@@ -191,7 +189,7 @@ fn Delivery.next_group(self, place: Place, budget: Size, limit: TargetLimit) -> 
   // The marks for NUL and the CTCP byte make the script longer than the text that `encode`
   // measures.
   text_size = min(@text_size, @script.size_left(place))
-  shared_room = room_left(budget, @kind, [], @label)
+  shared_room = room_left(budget, @kind, [], @script.label)
   waiting = @to[@served..]
   most = recipients.first_group_count(
     waiting,

@@ -2,13 +2,13 @@
 part delivery, proofs/delivery, proofs/encoding
 
 import json { Json }
+import ./formatting
 import ./names { CaseMapping }
 import ./reading
 import ./recipients
 import ./server { Command, Rules, TargetLimit }
 import ./session { Bot }
 import ./splitting { Place, Script }
-import ./formatting
 
 // An action is a CTCP request, and each of its lines has to be a whole one.
 pub table Kind | command: Command | before_text: Str | after_text: Str {
@@ -239,7 +239,9 @@ fn lines_to(group: [Text], kind: Kind, label: Str, text: Str, budget: Size) -> L
   }
 
   room = room_left(budget, kind, group, label)
-  parts = splitting.split(text, room) catch splitting.NoRoom {} { fail Refusal.no_room(copy group) }
+  parts = splitting.split(text, room, label) catch splitting.NoRoom {} {
+    fail Refusal.no_room(copy group)
+  }
 
   if parts.is_empty() { fail Refusal.no_text }
   parts.map(part => Line { kind, to: copy group, label, text: part })

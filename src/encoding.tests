@@ -81,6 +81,24 @@ test "nothing is added to a label that ends its own formatting" {
   expect sent(Announcement { to: ["#a"], label, text: "hi" }) == ["PRIVMSG #a :{label}hi\r\n"]
 }
 
+test "a label's last code swallows none of the text, and other lines stay as they are" {
+  green = "\u{3}03[CI]\u{3}"
+  expect sent(Announcement { to: ["#a"], label: green, text: "5 built\nand \u{2}\n2 failed" }) == [
+    "PRIVMSG #a :{green}\u{f}5 built\r\n",
+    "PRIVMSG #a :{green}and \u{2}\r\n",
+    "PRIVMSG #a :{green}\u{2}2 failed\r\n",
+  ]
+
+  expect sent(Announcement { to: ["#a"], label: "\u{4}ab", text: "face\nfact" })
+    == ["PRIVMSG #a :\u{4}ab\u{f}face\r\n", "PRIVMSG #a :\u{4}abfact\r\n"]
+}
+
+test "the reset that parts a label from the text takes room only on its own line" {
+  counts = Announcement { to: ["#a"], label: ">\u{3}", text: "abcd123efgh" }
+  expected = ["abcd", "\u{f}123", "efgh"].map(part => "PRIVMSG #a :>\u{3}{part}\r\n")
+  expect sent(counts, limits(40)) == expected and delivered(counts, [limits(40)]) == expected
+}
+
 // Spellings with the same `person` are one recipient to an rfc1459 server.
 table Name   | spelling: Str                 | person: Int {
   ann        | "ann["                        | 0

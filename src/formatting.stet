@@ -189,6 +189,25 @@ pub fn Style.opening(self, following: Str) -> Text {
   colors + toggles
 }
 
+// The same, for a line that begins with a label which leaves no formatting on.
+pub fn Style.opening_after(self, label: Str, following: Str) -> Text {
+  opening = @opening(following)
+
+  // A label may end its color with a bare color byte, which would swallow the 5 of "5 builds".
+  if opening.is_empty() and runs_into(label, following) { "{Char(reset_byte)}" } else { opening }
+}
+
+// True if, side by side, they'd have a code that starts in the first and ends in the second.
+fn runs_into(first: [u8], second: [u8]) -> Bool {
+  for start in max(first.size - max_code_size, 0)..first.size {
+    if first[start] >= ' ' { continue }
+    joined = first[start..] + second.first_items(max_code_size)
+    if code_at(joined, 0) is some(code) and start + code.size > first.size { return true }
+  }
+
+  false
+}
+
 fn Colors.codes(self) -> Text {
   claim reading.is_full_colors(result)
 

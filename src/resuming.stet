@@ -1,8 +1,8 @@
 // Splits a message a line at a time, so that each line can have different room.
 part of splitting
 
-// A message, ready to be split from any place in it.
-pub type Script { text: Text }
+// A message, ready to be split from any place in it, and the label that each part will follow.
+pub type Script { text: Text, pub readonly label: Text }
   claim every byte in @text.bytes { byte != '\r' and byte != 0x00 and byte != 0x01 }
 
 // How far a reader has come in a script, and the formatting that's in effect there.
@@ -10,10 +10,10 @@ pub type Place { at: Size, paragraph_end: Size, style: Style }
 
 pub Place is Equal
 
-pub fn Script.new(message: Str) -> Script {
+pub fn Script.new(message: Str, label: Str = "") -> Script {
   claim result.whole() == reading.meant(message)
 
-  Script { text: marked(message) }
+  Script { text: marked(message), label }
 }
 
 pub spec fn Script.has(self, place: Place) -> Bool {
@@ -99,7 +99,7 @@ fn Script.next_visible(self, edit place: Place, room: Int) -> Text? {
       continue
     }
 
-    piece = first_piece(@text[place.at..place.paragraph_end], room, edit place.style)
+    piece = first_piece(@text[place.at..place.paragraph_end], room, @label, edit place.style)
     place.at += piece.body.size
     prove before == reading.plain(piece.body) + @unread(place)
     if piece.is_visible() { return piece.opening + piece.body }

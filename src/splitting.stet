@@ -23,8 +23,9 @@ pub spec fn is_inert(text: [u8]) -> Bool {
   }
 }
 
-// Returns the text of each line, and leaves out those with nothing to see.
-pub fn split(message: Str, room: Int) -> List<Text> {
+// Returns the text of each line, and leaves out those with nothing to see. Each will follow the
+// label, whose bytes have already come off the room.
+pub fn split(message: Str, room: Int, label: Str = "") -> List<Text> {
   claim if succeeds {
     every part in result { 1 <= part.size <= room and is_inert(part) }
   }
@@ -40,7 +41,7 @@ pub fn split(message: Str, room: Int) -> List<Text> {
     invariant done == all[..at].flat_map(line => reading.plain(line) + "\n")
 
     spec before = done
-    pieces = split_paragraph(paragraph, room, edit style)
+    pieces = split_paragraph(paragraph, room, label, edit style)
     for index, piece in pieces {
       invariant done == before + pieces[..index].flat_map(each => reading.plain(each.body))
       invariant reading.shows_whole(parts, done)
@@ -90,7 +91,7 @@ fn paragraphs(message: Str) -> List<Text> {
   found
 }
 
-fn split_paragraph(paragraph: Str, room: Int, edit style: Style) -> List<Piece> {
+fn split_paragraph(paragraph: Str, room: Int, label: Str, edit style: Style) -> List<Piece> {
   // Nothing is lost, repeated or reordered.
   claim if succeeds { result.flat_map(piece => piece.body.bytes) == paragraph }
 
@@ -121,7 +122,7 @@ fn split_paragraph(paragraph: Str, room: Int, edit style: Style) -> List<Piece> 
     invariant pieces.flat_map(piece => reading.plain(piece.body)) + reading.plain(rest)
       == reading.plain(paragraph)
 
-    piece = first_piece(rest, room, edit style)
+    piece = first_piece(rest, room, label, edit style)
     rest = rest[piece.body.size..]
     pieces.push(piece)
   }
@@ -130,7 +131,7 @@ fn split_paragraph(paragraph: Str, room: Int, edit style: Style) -> List<Piece> 
 }
 
 // Takes as much as belongs on one line from the front of what's left of a paragraph.
-fn first_piece(rest: Str, room: Int, edit style: Style) -> Piece {
+fn first_piece(rest: Str, room: Int, label: Str, edit style: Style) -> Piece {
   require not rest.is_empty()
   claim if succeeds {
     1 <= result.body.size <= rest.size
@@ -147,7 +148,7 @@ fn first_piece(rest: Str, room: Int, edit style: Style) -> Piece {
 
   claim if room >= ample_room { succeeds }
 
-  opening = style.opening(rest)
+  opening = style.opening_after(label, rest)
   if opening.size >= room { fail NoRoom {} }
   size = body_size(rest, room - opening.size, room) else fail NoRoom {}
   proof reading.cut_changes_nothing(rest, size)
