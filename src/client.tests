@@ -29,6 +29,12 @@ pub table Atom | text: Str {
 // Repeats the atoms, so that even a few of them make a message that needs splitting.
 pub fn message_of(atoms: [Atom]) -> Text { atoms.map(atom => atom.text).join("").repeat(5) }
 
+// Leaves out the atoms that a label is refused for.
+pub fn label_of(atoms: [Atom]) -> Text {
+  allowed = atoms.filter(atom => atom is not :line_feed | :injection | :ctcp | :nul)
+  allowed.map(atom => atom.text).join("")
+}
+
 pub data Pen { toggles: Set<Char> = Set(), foreground: Text = "", background: Text = "" }
 
 // Each character that's shown for this text, with how it looks. A line break is shown as LF.
@@ -65,12 +71,16 @@ pub fn shown(text: Str) -> List<(Char, Pen)> {
 }
 
 // True if the lines show the message from start to end, each with a stretch of one of the message's
-// own lines. What can't be seen may be missing between two lines, but never within one.
-pub fn shows_whole(lines: [Text], message: Str) -> Bool {
+// own lines. What can't be seen may be missing between two lines, but never within one. Before
+// its stretch, each line has the label, which looks as it would alone.
+pub fn shows_whole(lines: [Text], message: Str, label: Str = "") -> Bool {
   whole = shown(message)
+  tag = shown(label)
   var done = 0
   for line in lines {
-    cells = shown(line)
+    labeled = shown(line)
+    if not line.starts_with(label) or labeled.first_items(tag.size) != tag { return false }
+    cells = labeled[tag.size..]
     indent = leading_blanks(cells)
     start = done + leading_blanks(whole[done..]) - indent
     if indent == cells.size or start < done or line.has('\n') or line.has('\r') { return false }
@@ -100,6 +110,13 @@ test "the model tells a whole message from a damaged one" {
   expect not shows_whole(["a", "a"], "a")
   expect not shows_whole(["a", " "], "a ")
   expect not shows_whole(["a"], each("a\n\u{3}4,4 ", "a\u{1f} "))
+}
+
+test "the model notices a label that's missing, or that changes the text" {
+  expect shows_whole(["\u{2}>\u{f}a", "\u{2}>\u{f}b"], "a\nb", label: "\u{2}>")
+  expect not shows_whole([">a", each("b", ">")], "a\nb", label: ">")
+  expect not shows_whole(["\u{2}>a"], "a", label: "\u{2}>")
+  expect not shows_whole([">\u{3}5a"], "5a", label: ">\u{3}")
 }
 
 // The words that a reader sees.

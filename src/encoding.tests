@@ -99,6 +99,18 @@ test "the reset that parts a label from the text takes room only on its own line
   expect sent(counts, limits(40)) == expected and delivered(counts, [limits(40)]) == expected
 }
 
+test "however a label ends and a text starts, each looks as it would alone" {
+  pairs = Atom.all.flat_map(first => Atom.all.map(second => [first, second]))
+  for ending in pairs {
+    label = client.label_of(ending)
+    for start in Atom.all.flat_map(atom => [copy atom.text, ",{atom.text}"]) {
+      lines = sent(Announcement { to: ["#a"], label, text: "{start}!" })
+      screen = lines.map(line => copy line.trim_prefix("PRIVMSG #a :").trim_suffix("\r\n"))
+      expect client.shows_whole(screen, "{start}!", label)
+    }
+  }
+}
+
 // Spellings with the same `person` are one recipient to an rfc1459 server.
 table Name   | spelling: Str                 | person: Int {
   ann        | "ann["                        | 0
@@ -162,16 +174,19 @@ fn limits(line_limit: Int, max_targets: Int = 1) -> Rules {
 }
 
 type AnyLineLimit = Int where 10 <= it <= 220
+type FewAtoms = List<Atom> where it.size <= 4
 
 test "if nothing changes, a delivery is refused or encoded just as by encode" (
   given: List<Name>,
   atoms: List<Atom>,
+  tag: FewAtoms,
   kind: Kind,
   line_limit: AnyLineLimit,
   max_targets: MaxTargets,
 ) {
   text = client.message_of(atoms)
-  announcement = Announcement { to: given.map(name => name.spelling), text, kind }
+  label = each("", tag.map(atom => atom.text).join(""))
+  announcement = Announcement { to: given.map(name => name.spelling), text, kind, label }
   rules = limits(line_limit, max_targets)
   expected = sent(announcement, rules) catch Refusal(_) {
     expect accept(announcement, rules) fails Refusal(_)
@@ -240,16 +255,21 @@ type TightLineLimit = Int where 40 <= it <= 130
 test "however tight the limits get, a delivery ends in a refusal or with everyone's whole text" (
   given: List<Name>,
   atoms: List<Atom>,
+  tag: FewAtoms,
   changes: List<(TightLineLimit, MaxTargets)>,
 ) {
   text = client.message_of(atoms) + "!"
   to = given + [:ann]
-  announcement = Announcement { to: to.map(name => name.spelling), text }
+  label = each("", client.label_of(tag))
+  announcement = Announcement { to: to.map(name => name.spelling), text, label }
   rules =
     changes.map(((line_limit, max_targets)) => limits(line_limit, max_targets)) + [limits(512)]
   lines = delivered(announcement, rules) catch Refusal(refusal) {
+    reset = if client.shown("{label}x").last() == ('x', client.Pen {}) { "" } else { "\u{f}" }
     expect refusal is :no_room([name])
-      and changes.any(((limit, _)) => limit < "{prefix}PRIVMSG {name} :\r\n".size + 40)
+      and changes.any(
+        ((limit, _)) => limit < "{prefix}PRIVMSG {name} :{label}{reset}\r\n".size + 40
+      )
     return
   }
 
@@ -261,6 +281,6 @@ test "however tight the limits get, a delivery ends in a refusal or with everyon
       if targets.split(',').has(spelling) { copy (try body) } else { none }
     })
 
-    expect client.shows_whole(screen, text)
+    expect client.shows_whole(screen, text, label)
   }
 }

@@ -43,6 +43,15 @@ names = [f"#room{number}" for number in range(100_000)]
 lines = encode([{"to": names + [name.upper() for name in names], "text": "hi"}])
 assert [name for targets, _ in lines for name in targets] == names
 
+# A label on every line of a long message, and on every group's line.
+label = "\x0303[CI]\x03"
+parts = [part for _, part in encode([{"to": ["#a"], "label": label, "text": "7" * 4_000_000}])]
+assert all(part.startswith(label + "\x0f") for part in parts)
+assert "".join(part[len(label) + 1:] for part in parts) == "7" * 4_000_000
+lines = encode([{"to": names, "label": "x" * 400, "text": "hi"}])
+assert [name for targets, _ in lines for name in targets] == names
+assert {part for _, part in lines} == {"x" * 400 + "hi"}
+
 # A long queue.
 assert len(encode({"to": ["#a"], "text": f"news {number}"} for number in range(100_000))) == 100_000
 
