@@ -30,6 +30,7 @@ pub type Delivery {
 pub fn Delivery.new(announcement: Announcement) -> Delivery {
   claim if succeeds {
     result.script.whole() == reading.meant(announcement.text)
+      and is_label_for(announcement.label, result.script.label)
       and result.to == announcement.to
       and result.kind == announcement.kind
       and result.sent.is_empty()
@@ -47,6 +48,7 @@ pub fn Delivery.is_finished(self) -> Bool { @served >= @to.size }
 // It's the same message, and the only names that have gone are other spellings of those that stay.
 spec fn Delivery.carries_on(self, earlier: Delivery, mapping: CaseMapping) -> Bool {
   @script.whole() == earlier.script.whole()
+    and @script.label == earlier.script.label
     and @kind == earlier.kind
     and (every name in @to { earlier.to.has(name) })
     and every name in earlier.to {
@@ -96,6 +98,7 @@ pub fn Delivery.next_line(edit self, bot: Bot, rules: Rules) -> Line? {
   claim if succeeds and result is some(line) {
     @sent == old @sent + [line]
       and line.kind == @kind
+      and line.label == @script.label
       and (every name in line.to { @to.has(name) })
       and are_distinct(line.to, rules.name_rule())
   } else {
@@ -134,6 +137,7 @@ fn Delivery.line_to(self, group: [Text], place: Place, budget: Size) -> (Line, P
     line.to == group and line.kind == @kind and line.wire().size <= budget and @script.has(reached)
   }
 
+  claim if succeeds { result.0.label == @script.label }
   claim if succeeds {
     (line, reached) = result
     every name in group {

@@ -36,6 +36,7 @@ pub fn Refusal.reason(self) -> Text {
 pub type Line { pub readonly kind: Kind, pub readonly to: List<Text>, label: Text, text: Text }
   claim not @to.is_empty() and every name in @to { is_one_parameter(name) }
   claim splitting.is_inert(@label) and splitting.is_inert(@text)
+  claim reading.stay_apart(@label, @text)
 
 spec fn is_one_parameter(name: [u8]) -> Bool {
   name.size > 0
@@ -77,8 +78,15 @@ spec fn relayed(lines: [Line], mapping: CaseMapping, key: [u8]) -> [[u8]] {
   )
 }
 
-// It has recipients and something to read, each name could be a nick or a channel, and a line to
-// any one of them would have 40 bytes left for text.
+// It's the label as it was given. Only one that could have a code can have a reset after it.
+spec fn is_label_for(given: [u8], sent: [u8]) -> Bool {
+  sent == given or (sent == given + "\u{f}" and has_control_byte(given))
+}
+
+spec fn has_control_byte(text: [u8]) -> Bool { text.any(byte => byte < ' ') }
+
+// It has recipients and something to read, each name could be a nick or a channel, the label is
+// harmless, and a line to any one of them would have 40 bytes left for text.
 spec fn is_sendable(announcement: Announcement, line_size: Int) -> Bool {
   framing = match announcement.kind {
     :privmsg => "PRIVMSG  :\r\n".size
@@ -86,12 +94,14 @@ spec fn is_sendable(announcement: Announcement, line_size: Int) -> Bool {
     :action => "PRIVMSG  :\u{1}ACTION \u{1}\r\n".size
   }
 
+  label_size = announcement.label.size + if has_control_byte(announcement.label) { 1 } else { 0 }
   not announcement.to.is_empty()
+    and splitting.is_inert(announcement.label)
     and not reading.is_blank(reading.meant(announcement.text))
     and every name in announcement.to {
       is_one_parameter(name)
         and (every byte in name.bytes { byte >= ' ' })
-        and framing + name.size + 40 <= line_size
+        and framing + name.size + label_size + 40 <= line_size
     }
 }
 
@@ -132,6 +142,10 @@ pub fn encode(announcement: Announcement, bot: Bot, rules: Rules) -> List<Line> 
     }
   }
 
+  claim if succeeds {
+    every line in result { is_label_for(announcement.label, line.label) }
+  }
+
   // Nobody else gets any of it.
   claim if succeeds {
     every line in result {
@@ -146,6 +160,10 @@ pub fn encode(announcement: Announcement, bot: Bot, rules: Rules) -> List<Line> 
   budget = line_budget(bot, rules) else fail Refusal.no_room(to)
   limit = rules.target_limit(kind.command)
   shared_room = room_left(budget, kind, [], label)
+  prove if is_sendable(announcement, budget) {
+    every name in to { name.size + splitting.ample_room <= shared_room }
+  }
+
   mapping = rules.name_rule()
   groups = recipients.group(
     recipients.without_repeats(to, mapping),
@@ -189,6 +207,9 @@ fn check_recipients(to: [Text]) {
 
 // Each line's text expects to start with no formatting, and its codes would undo the label's.
 fn label_to_send(given: Str) -> Text {
+  claim succeeds == splitting.is_inert(given)
+  claim if succeeds { is_label_for(given, result) and splitting.is_inert(result) }
+
   if given.bytes.any(byte => byte is '\r' | '\n' | 0x00 | 0x01) { fail Refusal.bad_label }
   formatting.closed(given)
 }
@@ -225,7 +246,9 @@ fn lines_to(group: [Text], kind: Kind, label: Str, text: Str, budget: Size) -> L
   }
 
   claim if succeeds {
-    every line in result { line.to == group and line.kind == kind }
+    every line in result {
+      line.to == group and line.kind == kind and line.label == label
+    }
   }
 
   claim if succeeds { not result.is_empty() }

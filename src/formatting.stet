@@ -103,6 +103,8 @@ pub fn Style.plain() -> Style { Style {} }
 
 // Applies each of the text's codes.
 pub fn Style.follow(edit self, text: Str) {
+  claim if text.bytes.all(byte => byte >= ' ') { self == old self }
+
   var at = 0
   while at < text.size {
     code = code_at(text, at)
@@ -125,6 +127,8 @@ fn Style.apply(edit self, effect: Effect) {
 
 // Returns the text, with a reset after it if it leaves any formatting on.
 pub fn closed(text: Str) -> Text {
+  claim result == text or (result == text + "\u{f}" and text.bytes.any(byte => byte < ' '))
+
   var style = Style.plain()
   style.follow(text)
   if style == Style.plain() { text } else { "{text}{Char(reset_byte)}" }
@@ -191,6 +195,16 @@ pub fn Style.opening(self, following: Str) -> Text {
 
 // The same, for a line that begins with a label which leaves no formatting on.
 pub fn Style.opening_after(self, label: Str, following: Str) -> Text {
+  claim result.size <= max_opening_size
+  claim every byte in result.bytes { byte > 0x01 and byte != '\r' and byte != '\n' }
+  claim every end in 0..=following.size {
+    reading.plain(result + following.bytes[..end]) == reading.plain(following.bytes[..end])
+  }
+
+  claim every end in 0..=following.size {
+    reading.is_outside_codes(label + (result + following.bytes[..end]), label.size)
+  }
+
   opening = @opening(following)
 
   // A label may end its color with a bare color byte, which would swallow the 5 of "5 builds".
@@ -199,6 +213,8 @@ pub fn Style.opening_after(self, label: Str, following: Str) -> Text {
 
 // True if, side by side, they'd have a code that starts in the first and ends in the second.
 fn runs_into(first: [u8], second: [u8]) -> Bool {
+  claim result or reading.is_outside_codes(first + second, first.size)
+
   for start in max(first.size - max_code_size, 0)..first.size {
     if first[start] >= ' ' { continue }
     joined = first[start..] + second.first_items(max_code_size)

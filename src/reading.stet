@@ -79,3 +79,8 @@ pub spec fn shows_whole(lines: [[u8]], whole: [u8]) -> Bool {
 pub spec fn is_outside_codes(text: [u8], cut: Int) -> Bool {
   0 <= cut <= text.size and every start in 0..cut { start + code_size(text[start..]) <= cut }
 }
+
+// Side by side, each has just the characters to read that it has alone.
+pub spec fn stay_apart(first: [u8], second: [u8]) -> Bool {
+  plain(first + second) == plain(first) + plain(second)
+}

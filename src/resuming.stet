@@ -36,6 +36,7 @@ pub fn Script.next_part(self, edit place: Place, room: Int) -> Text? {
   proved require @has(place)
   claim @has(place)
   claim if succeeds and result is some(part) { 1 <= part.size <= room and is_inert(part) }
+  claim if succeeds and result is some(part) { reading.stay_apart(@label, part) }
   claim if room >= ample_room { succeeds }
 
   // The line goes on from just where the earlier ones left off.
@@ -79,6 +80,7 @@ fn Script.next_visible(self, edit place: Place, room: Int) -> Text? {
   proved require @has(place)
   claim @has(place)
   claim if succeeds and result is some(part) { 1 <= part.size <= room and is_inert(part) }
+  claim if succeeds and result is some(part) { reading.stay_apart(@label, part) }
   claim if room >= ample_room { succeeds }
 
   // Only blanks are passed over.

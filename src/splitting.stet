@@ -30,6 +30,10 @@ pub fn split(message: Str, room: Int, label: Str = "") -> List<Text> {
     every part in result { 1 <= part.size <= room and is_inert(part) }
   }
 
+  claim if succeeds {
+    every part in result { reading.stay_apart(label, part) }
+  }
+
   claim if succeeds { reading.shows_whole(result, reading.meant(message)) }
   claim if room >= ample_room { succeeds }
 
@@ -100,6 +104,7 @@ fn split_paragraph(paragraph: Str, room: Int, label: Str, edit style: Style) -> 
     result.flat_map(piece => reading.plain(piece.body)) == reading.plain(paragraph)
       and every piece in result {
         reading.plain(piece.opening + piece.body) == reading.plain(piece.body)
+          and reading.stay_apart(label, piece.opening + piece.body)
       }
   }
 
@@ -144,6 +149,7 @@ fn first_piece(rest: Str, room: Int, label: Str, edit style: Style) -> Piece {
   claim if succeeds {
     reading.plain(result.body) + reading.plain(rest[result.body.size..]) == reading.plain(rest)
       and reading.plain(result.opening + result.body) == reading.plain(result.body)
+      and reading.stay_apart(label, result.opening + result.body)
   }
 
   claim if room >= ample_room { succeeds }
@@ -153,6 +159,7 @@ fn first_piece(rest: Str, room: Int, label: Str, edit style: Style) -> Piece {
   size = body_size(rest, room - opening.size, room) else fail NoRoom {}
   proof reading.cut_changes_nothing(rest, size)
   body = rest[..size]
+  proof reading.cut_changes_nothing(label + (opening + body), label.size)
   style.follow(body)
   Piece { opening, body }
 }
