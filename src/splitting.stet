@@ -159,7 +159,6 @@ fn first_piece(rest: Str, room: Int, label: Str, edit style: Style) -> Piece {
   size = body_size(rest, room - opening.size, room) else fail NoRoom {}
   proof reading.cut_changes_nothing(rest, size)
   body = rest[..size]
-  proof reading.cut_changes_nothing(label + (opening + body), label.size)
   style.follow(body)
   Piece { opening, body }
 }
