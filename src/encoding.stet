@@ -181,6 +181,11 @@ pub fn encode(announcement: Announcement, bot: Bot, rules: Rules) -> List<Line> 
       is_served(groups[..at], lines, mapping, mapping.key(name), text)
     }
 
+    // A name alone has ample room, and a group only grows while that's left.
+    prove if is_sendable(announcement, budget) {
+      group.join(",").size + splitting.ample_room <= shared_room
+    }
+
     spec before = lines
     added = lines_to(group, kind, label, text, budget)
     prove every name in to {
