@@ -4,9 +4,9 @@
 - **Should formatting that a label leaves on carry into the text?** The ticket puts nothing between
   the two, but then a bold label would turn bold text plain. To keep rule 6, a reset (0x0F) follows
   such a label. One also parts a label from text that its last color code would swallow.
-- **What if a label has a CR, an LF, a NUL or the CTCP byte?** Sending it as it was given would break
-  rule 3, so the announcement is refused. The alternative is to send U+FFFD for each, but then the
-  lines wouldn't begin with the label that readers filter by.
+- **What if a label has a CR, an LF, a NUL or the CTCP byte?** Sending it as it was given would
+  break rule 3, so the announcement is refused. The alternative is to send U+FFFD for each, but then
+  the lines wouldn't begin with the label that readers filter by.
 
 ## Rules that must always hold
 1. No line loses its ending: it fits the server's limit after the bot's prefix is added.
