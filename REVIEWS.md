@@ -34,3 +34,54 @@ reply shows. The rest stay as they are, and README.md lists them as limits.
   are two recipients, as are `ΟΔΟΣ` and `οδοσ`, and a server that folds them sends two copies.
 - **An unknown CASEMAPPING, such as `rfc3454`, gets a warning and `rfc1459`.** Then `É` and `é` both
   get a copy, and `a{` is dropped as a repeat of `a[`. The alternative is to refuse the session.
+
+## 2027-01-07: review after `live` and labels
+Read the spec, the code and the claims, and ran the built program against a separate model client.
+It took 120,000 random announcements, most with labels, through both `encode` and `live`, and 1,500
+paced runs whose host, limits and connection changed between lines. Also tried odd JSON, signals,
+sockets, slow and closed readers, input in small pieces, odd logs and a 40 MB message. Found no
+panic, slow input, injected command, or lost, repeated or wrongly formatted text. No real server
+was tried.
+
+Below, the session begins with `:s 001 bot :Welcome bot!~bot@h.example`, and HOST stands for
+`project/example/bots/announcer`. Sizes are those of the longest relayed line, for a long text to
+`#a` on a 512-byte server.
+
+### Bugs, worst first
+Both are narrow.
+1. **A new host on the bot's own BATCH line is missed.**
+   - Input: the session's last line is `:bot!~bot@HOST BATCH +1 draft/multiline #a`.
+   - Right answer: lines fit. NOTES.md says that the host comes from the prefix of the bot's "own
+     lines other than messages", and an AWAY with that prefix does give 512 bytes.
+   - What it did: `status` still says `h.example`, and `encode` and `live` give 533 bytes, with no
+     warning and exit code 0. Lines fit again once a message in that batch shows the host.
+2. **A group leaves a short text one byte too few, if the label needs a reset on that line.**
+   - Input: `LINELEN=161 TARGMAX=PRIVMSG:`, the recipients `#channel-number-01` to
+     `#channel-number-04`, the label `\u000303[CI]\u0003`, and the text
+     `5 builds passed, and the release is now ready.`
+   - Right answer: the text stays whole, on a line to three channels and a line to the fourth, as it
+     does with `LINELEN=160`. NOTES.md lets a group leave less than half of the line only if the
+     text needs less, and with its reset this text needs 47 bytes.
+   - What it did: `encode` grouped all four, which left 46 bytes, and put `ready.` on a second line.
+
+### Left for the owner
+Each of these follows the tickets or NOTES.md, but could hurt a user.
+- **After a reconnection, `live` sends as soon as it reads 376.** Five waiting lines came out at
+  once, before the bot could have joined its channels. A channel that bars outsiders would reject
+  them, and nothing is reported. If the server hides the host just after 376, they're 533 bytes.
+  The alternative is a way for the bot to say when it's ready, or advice to pass 376 on late.
+- **A reader that pauses gets a burst.** Writes to a pipe end at once, so with `--interval 100`, 34
+  lines were waiting after 3 seconds, and the README's `forward` would send them together.
+- **`live` reads no input while the pace lets it print.** With `--interval 0` or a burst of 1,000,
+  and a stalled reader, all 850 lines of a message were sized for the old host, though most were
+  printed seconds after a 396 was written. The alternative is to read before each line.
+- **A signal loses what's waiting, with no report.** And a restarted `live` prints nothing, and
+  gives no warning, until it's told a greeting or its input ends.
+- **Only four kinds of reply cast doubt on the host.** A WHOX (354), NAMES (353) or logout (901)
+  reply that showed HOST left lines of 533 bytes. README.md now names the four.
+- **Under `rfc8265`, the server's spelling of a name can be longer than the bot's.** If the bot
+  joined `#ｎｅｗｓ` and writes to `#news`, a server that relays its own spelling makes 520 bytes.
+- **An announcement that `live` takes for a server's line is lost with exit code 0.** One with a tab
+  before its `{` only gets "ignored a line that isn't an IRC message", though `encode` sends it.
+- **A tab or a no-break space counts as something to see.** A text of just one is accepted, and such
+  a line within a text is sent, where it looks like the label alone.
