@@ -85,3 +85,68 @@ Each of these follows the tickets or NOTES.md, but could hurt a user.
   before its `{` only gets "ignored a line that isn't an IRC message", though `encode` sends it.
 - **A tab or a no-break space counts as something to see.** A text of just one is accepted, and such
   a line within a text is sent, where it looks like the label alone.
+
+## 2027-01-07: review of `decode`, files and Unicode
+Looked where the last review didn't. Read the code, and ran the built program on:
+- logs with reconnections, nested and repeated history, and odd CTCP, tags and times, and a million
+  random lines;
+- 10,000 texts built from known graphemes, piped from `encode` into `decode`;
+- 18,000 pairs of names under `rfc8265`, against Python's Unicode tables. Only halfwidth Hangul and
+  U+FFE3 differed, and that RFC allows neither in a name;
+- odd greetings, and links, pipes, folders, closed streams and a full disk;
+- 200,000 conversations, quits or open batches, and megabytes of flags, accents or codes. None took
+  over a second.
+
+Found no panic, lost message, cut grapheme or control character in what's decoded. No real server
+was tried. The last review's two bugs are still there. WELCOME stands for
+`:s 001 bot :Welcome bot!~bot@h.example`, and HOST and the sizes are as above.
+
+### Bugs, worst first
+Both are in `decode`, and give no warning and exit code 0.
+1. **Once the rule for names changes, one channel is shown as two, and two as one.** That happens in
+   a log that begins partway through a connection, as a daily log does, and then has a reconnection.
+   - Input:
+
+         :ann[m]!a@h PRIVMSG #dev[ops] :before
+         WELCOME
+         :s 005 bot CASEMAPPING=ascii :are supported
+         :bob!b@h PRIVMSG #dev[ops] :after
+         :ann[m]!a@h QUIT :bye
+         :eve!e@h PRIVMSG #dev{ops} :elsewhere
+
+   - Right answer: `#dev[ops]` has `before`, `after` and the quit, and `#dev{ops}` has `elsewhere`.
+     A name that's spelled the same is one name under either rule, and the server has just said that
+     these two channels differ. NOTES.md shows a quit where that person "has been seen and hasn't
+     left".
+   - What it did: printed two conversations titled `#dev[ops]`, one with `before` and `elsewhere`
+     and one with `after`, and left out the quit. `#Équipe` is split, and `Émile`'s quit is lost, in
+     the same way under `UTF8MAPPING=rfc8265`.
+2. **A JOIN or PART of several channels is shown in a channel that doesn't exist.** This is narrow,
+   since servers usually relay one channel a line, but a log with the bot's own lines can have it.
+   - Input: WELCOME, `JOIN #a,#b`, `:ann!a@h PRIVMSG #a :hi`, `:ann!a@h PART #a,#b` and
+     `:ann!a@h QUIT :bye`.
+   - Right answer: the join and the part are shown in both `#a` and `#b`, as a PRIVMSG to `#a,#b`
+     is. The quit isn't shown, since ann has left.
+   - What it did: put the join and the part under `== #a,#b ==`, and showed the quit in `#a`.
+
+### Left for the owner
+Each of these follows NOTES.md or isn't covered by it, but could hurt a user.
+- **What the server says before its welcome is forgotten.** With a 396 and a 900 that show HOST just
+  before WELCOME, as a login during registration could give, `encode` and `live` made 533 bytes. A
+  `LINELEN=300` sent then is lost too. The alternative is to let such lines cast doubt on the
+  welcome.
+- **Text can put another bot's command at the start of a line.** `New issue: `, 465 `x`s and
+  ` !kick ann` gave the line `PRIVMSG #a :!kick ann`, and a line break does the same. The server
+  sees no command, but a channel's services may obey one from the bot. A label prevents it, which
+  README.md could advise for other people's text.
+- **A session that's cut just before a new value is accepted in silence.** With `:s 396 bot` as its
+  unended last line, lines were 533 bytes with HOST. The alternative is to refuse any unended 396,
+  005, or CHGHOST or NICK of the bot's.
+- **If a log loses the line that closes some history, a later batch with its id is history too.**
+  A 396 in it was missed (533 bytes), and a netsplit's quit was shown in the wrong channel.
+- **`decode` doesn't mark history.** A message that's seen live and then replayed is shown twice,
+  even with the same `msgid`. If the bot's nick has changed, replayed private messages go under
+  `ann and bot`, apart from `ann`, though their batch names ann.
+- **`decode` goes by nicks, not people.** After ann becomes `ann_away`, her private messages go
+  under a new title, and those of a stranger who takes `ann` go under hers. And after the bot leaves
+  a channel, later quits and nick changes are still shown there.
