@@ -770,6 +770,54 @@ test "live drops the rest if its label leaves it no room" with scenarios {
   )
 }
 
+const long_host = "project/example/bots/announcer"
+
+test "a host that's shown before the welcome counts, though a limit doesn't" with scenarios {
+  lines: List<Text> = [
+    ":s 005 * LINELEN=300 :are supported",
+    ":s 396 * {long_host} :is now your host",
+    addressed_welcome,
+    ":s 005 bot HOSTLEN=20 :are supported",
+  ]
+
+  expect_status(lines, user: "~bot", host: "unknown", prefix: 41)
+}
+
+test "a login between two connections counts for the second" with scenarios {
+  input: List<Text> = [
+    addressed_welcome,
+    motd_end,
+    "ERROR :Closing link",
+    entry(["#a"], release_news),
+    ":s 900 * *!~bot@{long_host} bot :You are now logged in",
+    addressed_welcome,
+    ":s 005 bot LINELEN=140 :are supported",
+    motd_end,
+    ":bot!~bot@{long_host} JOIN #a",
+    entry(["#a"], release_news),
+  ]
+
+  expect_live("--interval 0", input, [
+    "PRIVMSG #a :Version 2.0 is out, with faster builds, smaller ",
+    "PRIVMSG #a :downloads, a new theme and many fixes.",
+    "PRIVMSG #a :Version 2.0 is out, with faster builds, smaller downloads, a new theme and many ",
+    "PRIVMSG #a :fixes.",
+  ])
+}
+
+test "an error discards an early host, and one that agrees leaves no doubt" with scenarios {
+  lines: List<Text> = [
+    addressed_welcome,
+    "ERROR :Closing link",
+    ":s 396 bot {long_host} :is now your host",
+    "ERROR :Registration timed out",
+    ":s 900 bot bot!~bot@h.example bot :You are now logged in",
+    addressed_welcome,
+  ]
+
+  expect_status(lines, user: "~bot", host: "h.example", prefix: 20)
+}
+
 type Happening =
   | server(Step)
   | finish_greeting
