@@ -35,7 +35,27 @@ pub type Welcome = plain | with_nick | with_prefix | with_mail_address
 pub type LineLimit = Int where 190 <= it <= 300
 pub type MaxTargets = Int where 1 <= it <= 4
 
-pub data Connection { nick: Nick, user: User, host: Host, welcome: Welcome, is_ascii: Bool }
+// What may come before a welcome. A nick that's none is *, as it is until the server accepts one.
+pub type Prelude =
+  | set_host(Nick?, Host)
+  | set_address(Nick?, User, Host)
+  | login(Nick?, User, Host)
+  | replayed_login(User, Host)
+  | replayed_error
+  | whois(User, Host)
+  | set_limit(LineLimit)
+  | error
+
+pub type Preludes = List<Prelude> where it.size <= 4
+
+pub data Connection {
+  nick: Nick,
+  user: User,
+  host: Host,
+  welcome: Welcome,
+  is_ascii: Bool,
+  preludes: Preludes,
+}
 
 pub type Event =
   | connect(Connection)
@@ -61,6 +81,7 @@ pub type Deed = join | rename | change_host | set_mode | forge
 pub type Step = live(Event) | replay(Event)
 
 pub data Network {
+  has_connected: Bool = false,
   nick: Nick = :short,
   user: User = :short,
   host: Host = :short,
@@ -95,9 +116,7 @@ pub fn Network.run(edit self, step: Step) -> List<Text> {
     }
     :replay(event) => {
       var past = copy self
-      var lines: List<Text> = [":s BATCH +old chathistory #room"]
-      for line in past.announce(event) { lines.push("@batch=old;time=2027-01-05T10:00:00Z {line}") }
-      lines + [":s BATCH -old"]
+      as_history(past.announce(event), id: "old")
     }
   }
 }
@@ -194,9 +213,16 @@ fn Network.reply(self, reply: Reply, nick: Nick, user: User, host: Host) -> Text
 }
 
 fn Network.connect(edit self, connection: Connection) -> List<Text> {
-  Connection { nick, user, host, welcome, is_ascii } = connection
+  Connection { nick, user, host, welcome, is_ascii, preludes } = connection
+
+  // With no ERROR, no bot could tell which connection the preludes are about.
+  var lines = List<Text>()
+  if @has_connected and not preludes.is_empty() { lines.push("ERROR :Closing link") }
+  for prelude in preludes { lines.append(prelude.lines(nick)) }
+
+  self = Network { has_connected: true, nick, user, host, is_ascii }
   is_shown = welcome is :with_prefix
-  self = Network { nick, user, host, is_ascii, has_shown_user: is_shown, has_shown_host: is_shown }
+  (@has_shown_user, @has_shown_host) = (is_shown, is_shown)
   if is_shown { @show(user, host) }
   ending = match welcome {
     :plain => "to the network"
@@ -205,11 +231,59 @@ fn Network.connect(edit self, connection: Connection) -> List<Text> {
     :with_mail_address => "and send your questions to {nick.text}@x.org"
   }
 
-  [
+  last_attempt = preludes[(preludes.find_last_where(prelude => prelude is :error) else 0)..]
+  for prelude in last_attempt {
+    match prelude {
+      :set_host(_, new_host) => @take_early_address(none, new_host)
+      :set_address(_, new_user, new_host) | :login(_, new_user, new_host) => {
+        @take_early_address(new_user, new_host)
+      }
+      else => {}
+    }
+  }
+
+  lines + [
     ":s NOTICE * :Looking up your host",
     ":s 001 {nick.text} :Welcome {ending}",
     ":s 005 {nick.text} {if is_ascii { "CASEMAPPING=ascii" } else { "SAFELIST" }} :are supported",
   ]
+}
+
+// The welcome may give the address that the bot came from, while other people see this one.
+fn Network.take_early_address(edit self, user: User?, host: Host) {
+  if user is some(given) and given != @user { (@user, @has_shown_user) = (given, false) }
+  if host != @host { (@host, @has_shown_host) = (host, false) }
+  @show(user else :short, host)
+}
+
+fn Prelude.lines(self, bot: Nick) -> List<Text> {
+  match self {
+    :set_host(nick, host) => [":s 396 {nick?.text else "*"} {host.text} :is now your host"]
+    :set_address(nick, user, host) => {
+      [":s 396 {nick?.text else "*"} {user.text}@{host.text} :is now your host"]
+    }
+    :login(nick, user, host) => [early_login(nick, user, host)]
+    :replayed_login(user, host) => as_history([early_login(bot, user, host)])
+    :replayed_error => as_history(["ERROR :Closing link"])
+    :whois(user, host) => [":s 311 * {bot.text} {user.text} {host.text} * :Someone else"]
+    :set_limit(line_limit) => [":s 005 * LINELEN={line_limit} :are supported"]
+    :error => ["ERROR :Registration timed out"]
+  }
+}
+
+fn early_login(nick: Nick?, user: User, host: Host) -> Text {
+  name = nick?.text else "*"
+  ":s 900 {name} {name}!{user.text}@{host.text} account :You are now logged in"
+}
+
+// A line that's already in a batch stays there, and that batch goes inside this one.
+fn as_history(lines: [Text], id: Str = "early") -> List<Text> {
+  tagged = lines.map(line => {
+    if line.starts_with("@") { line } else { "@batch={id};time=2027-01-05T10:00:00Z {line}" }
+  })
+
+  opening: List<Text> = [":s BATCH +{id} chathistory #room"]
+  opening + tagged + [":s BATCH -{id}"]
 }
 
 // The stranger may have a nick that the bot once had, or one that another rule would call the same.
