@@ -45,6 +45,9 @@
 - Replayed history (a chathistory or ZNC playback batch) teaches nothing about the bot or the
   server.
 - Each 001 starts a new connection, and all that was learned is forgotten.
+- A 396 or 900 that comes before the first welcome, or after an `ERROR`, counts for the next
+  welcome, as a reply about the bot just after it, whatever nick it names. An `ERROR` in between
+  discards it. A 001 that leaves the bot unwelcomed isn't that welcome, and doesn't end the wait.
 - Unless 005 says otherwise, a line has 512 bytes and one recipient, names compare by `rfc1459`, a
   user name has up to 10 bytes after a `~`, and a host up to 64.
 - TARGMAX overrides MAXTARGETS, and UTF8MAPPING overrides CASEMAPPING.

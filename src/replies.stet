@@ -1,7 +1,7 @@
-// Reads the addresses in a server's replies to WHOIS, WHO, a login and USERHOST.
+// Reads the addresses in a server's replies to WHOIS, WHO, a login, USERHOST and a host change.
 import ./message { Message, Source, Word }
 
-// Returns everyone whose address the line gives, or none if it isn't one of those replies.
+// Returns everyone whose address the line gives, or none if it isn't a 311, 352, 900 or 302.
 pub fn addresses(line: Message) -> List<Source>? {
   match (line.command[..], line.params[..]) {
     ("311", [_, nick, user, host, ..]) => [address(nick, user, host)]
@@ -9,6 +9,18 @@ pub fn addresses(line: Message) -> List<Source>? {
     ("900", [_, mask, ..]) => if parse_mask(mask) is some(found) { [found] } else { [] }
     ("302", [_, entries, ..]) => entries.split(' ').filter_map(entry => parse_userhost(entry))
     ("311" | "352" | "900" | "302", _) => []
+    else => none
+  }
+}
+
+// The address in a host change or a login, which a server only sends to the client that it's about.
+pub fn own_address(line: Message) -> Source? {
+  match (line.command[..], line.params[..]) {
+    ("396", [nick, shown, ..]) => match shown.cut('@') {
+      (user, some(host)) => address(nick, user, host)
+      (host, none) => Source { name: nick, host: Word.of(host) }
+    }
+    ("900", [_, mask, ..]) => parse_mask(mask)
     else => none
   }
 }

@@ -16,6 +16,7 @@ pub type Session {
   pub readonly bot: Bot? = none,            // None until the server has welcomed the bot.
   history_batches: Map<Text, Raw> = Map(),  // The channel or nick that each open one replays.
   stage: Stage = :closed,
+  early_addresses: List<Source> = [],  // What's been shown of the bot for the next welcome.
 }
 
 // Batches that replay the past, when the bot's nick or host may have been someone else's.
@@ -27,6 +28,8 @@ pub fn Session.new() -> Session { Session {} }
 pub fn Session.ready_bot(self) -> read Bot? {
   if @stage is :ready { @bot } else { none }
 }
+
+fn Session.awaits_welcome(self) -> Bool { @stage is :closed or @bot is none }
 
 pub fn Session.is_bot(self, nick: [u8]) -> Bool {
   @bot is some(bot) and @rules.name_rule().is_same(bot.name, nick)
@@ -161,6 +164,7 @@ pub fn Session.learn(edit self, line: Message) -> List<Text> {
     }
 
   @follow_stage(line)
+  @hold_early_address(line)
   match line.command {
     "BATCH" => @track_batch(line)
     _ if @is_history(line) => {}
@@ -189,18 +193,29 @@ fn Session.known_prefix(self) -> (Source, Int)? {
 fn Session.follow_stage(edit self, line: Message) {
   match line.command {
     "376" | "422" if @stage is :greeting and not @is_history(line) => @stage = :ready
-    "ERROR" if not @is_history(line) => @stage = :closed
+    "ERROR" if not @is_history(line) => (@stage, @early_addresses) = (:closed, [])
     else => {}
+  }
+}
+
+// A server may hide the bot's host, or log it in, while it's still registering.
+fn Session.hold_early_address(edit self, line: Message) {
+  if @awaits_welcome() and not @is_history(line) and replies.own_address(line) is some(shown) {
+    @early_addresses.push(shown)
   }
 }
 
 // A log may span several connections, and nothing carries over from one to the next.
 fn Session.start_connection(edit self, params: [Raw]) {
-  self = Session { stage: :greeting }
+  self = Session { stage: :greeting, early_addresses: replace(edit @early_addresses, []) }
   nick = Word.of(params.first() else "") else return
   @bot = Bot { name: nick }
+  @learn_from_welcome(params)
+  for shown in replace(edit @early_addresses, []) { @doubt_address(shown) }
+}
 
-  // Many servers end their welcome with the bot's whole prefix. Part of one may be a mail address.
+// Many servers end their welcome with the bot's whole prefix. Part of one may be a mail address.
+fn Session.learn_from_welcome(edit self, params: [Raw]) {
   [_, .., welcome] = params else return
   mask = Source.parse(welcome.words().last() else return)
   is_whole = mask.user is not none and mask.host is not none

@@ -170,6 +170,27 @@ test "an address that isn't believed is news only if it takes more room" {
   expect session.would_learn_from(message.parse(":bot!~0123456789a@h PRIVMSG #a :hi"))
 }
 
+test "an address from before the welcome is read as a reply just after it" {
+  addressed = ":s 001 bot :Welcome bot!u@h"
+  expect mask_after([":s 396 ann v@h :is now your host", addressed]) == "bot!?@h"
+  expect mask_after([":s 396 * cloak :hidden", ":s 396 * h :shown", addressed]) == "bot!u@?"
+  expect mask_after([":s 900 * *!u@h bot :logged in", welcome]) == "bot!?@?"
+
+  lacking = each(":s 396 *", ":s 396 * :is now your host", ":s 396 * u@", ":s 900 * *@cloak")
+  expect mask_after([lacking, addressed]) == "bot!u@h"
+}
+
+test "an early address counts for one welcome, and with no ERROR it's the old connection's" {
+  (hidden, addressed) = (":s 396 bot cloak :hidden", ":s 001 bot :Welcome bot!u@h")
+  expect mask_after([hidden, addressed, addressed]) == "bot!u@h"
+  expect mask_after([addressed, hidden, addressed]) == "bot!u@h"
+  expect mask_after([addressed, "ERROR :Bye", hidden, addressed]) == "bot!u@?"
+
+  // A 001 with no nick welcomes nobody.
+  expect mask_after(each([hidden, ":s 001 :", addressed], [":s 001 :", hidden, addressed]))
+    == "bot!u@?"
+}
+
 const motd_end = ":s 376 bot :End of MOTD"
 
 fn is_ready_after(lines: [Str]) -> Bool { after(lines).ready_bot() is not none }
