@@ -818,6 +818,25 @@ test "an error discards an early host, and one that agrees leaves no doubt" with
   expect_status(lines, user: "~bot", host: "h.example", prefix: 20)
 }
 
+test "lines leave room for a host that only the bot's own batch shows" with scenarios {
+  log = log_of([
+    addressed_welcome,
+    ":s 005 bot LINELEN=140 :are supported",
+    ":bot!~bot@{long_host} BATCH {each("+1 draft/multiline #a", "-1")}",
+  ])
+
+  expected = log_of([
+    "PRIVMSG #a :Version 2.0 is out, with faster builds, smaller ",
+    "PRIVMSG #a :downloads, a new theme and many fixes.",
+  ])
+
+  with_tool(() => {
+    scenarios.write_file("batch", log)
+    expect run_command("encode batch", input: entry(["#a"], release_news))
+      == CommandResult { stdout: expected }
+  })
+}
+
 type Happening =
   | server(Step)
   | finish_greeting
