@@ -28,6 +28,8 @@ pub table Speech | text: Str {
   privmsg        | "PRIVMSG #room :hi"
   notice         | "NOTICE #room :hi"
   tags_only      | "TAGMSG #room"
+  batch_opening  | "BATCH +own draft/multiline #room"
+  batch_closing  | "BATCH -own"
 }
 
 pub type Reply = whois | who | login | userhost | userhost_of_away_operator

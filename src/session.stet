@@ -59,7 +59,7 @@ spec fn could_report(line: Message, was: Prefix, now: Prefix, mapping: CaseMappi
   is_own = line.source is some(source) and mapping.is_same(was.nick, source.name)
 
   // A message may be history that has no batch to mark it, and then its prefix is an old one.
-  may_be_old = line.command == "PRIVMSG" or line.command == "NOTICE" or line.command == "TAGMSG"
+  may_be_old = line.command is "PRIVMSG" | "NOTICE" | "TAGMSG" | "BATCH"
   if is_own
       and not may_be_old
       and line.source is some(source)
@@ -124,6 +124,15 @@ pub fn Session.learn(edit self, line: Message) -> List<Text> {
     }
   }
 
+  // And for the prefix of any line of its own, unless that line goes on to give a new address.
+  claim if not (old self).is_history(line)
+      and line.source is some(source)
+      and (old self).is_bot(source.name)
+      and line.command is not "001" | "005" | "396" | "CHGHOST"
+      and replies.addresses(line) is none {
+    @bot is some(bot) and allows_for(bot, source)
+  }
+
   // A reply never makes anything known, and one about other people changes nothing.
   claim if replies.addresses(line) is some(addresses) {
     only_adds_doubt(old @bot, @bot)
@@ -131,7 +140,8 @@ pub fn Session.learn(edit self, line: Message) -> List<Text> {
   }
 
   // A line that can only cast doubt never leaves less room for the prefix.
-  claim if line.command is "PRIVMSG" | "NOTICE" | "TAGMSG" or replies.addresses(line) is not none {
+  claim if line.command is "PRIVMSG" | "NOTICE" | "TAGMSG" | "BATCH"
+      or replies.addresses(line) is not none {
     if old @bot is some(was) {
       @bot is some(now) and prefix_size(now, @rules) >= prefix_size(was, @rules)
     }
