@@ -28,10 +28,11 @@
 ## Other rules
 **Learning from a session**
 - The bot's nick comes from 001 and its own NICK. Its user name and host come from a whole
-  `nick!user@host` at the end of 001, the prefix of its own lines other than messages, 396 and
-  CHGHOST. The latest counts.
-- A message (PRIVMSG, NOTICE or TAGMSG) with the bot's nick may be old, even outside a batch. If it
-  shows another user name or host than the known one, that part becomes unknown.
+  `nick!user@host` at the end of 001, the prefix of its own lines other than messages and BATCH
+  lines, 396 and CHGHOST. The latest counts.
+- A message (PRIVMSG, NOTICE or TAGMSG) with the bot's nick may be old, even outside a batch, and so
+  may a BATCH line, opening or closing. If it shows another user name or host than the known one,
+  that part becomes unknown.
 - The same goes for a reply about the bot: WHOIS (311), WHO (352), login (900) or USERHOST (302). It
   never makes a part known, since some servers show the bot its hidden host. One that lacks a field
   changes nothing. A part that's there but is empty or has a space is passed over, as in a message.

@@ -24,7 +24,7 @@ pub fn Part.compare_with(edit self, shown: Word) {
   if @known != shown { @forget() }
 }
 
-pub fn Part.keep_room_for(edit self, shown: Word) { @longest = max(@longest, shown.size) }
+fn Part.keep_room_for(edit self, shown: Word) { @longest = max(@longest, shown.size) }
 
 pub fn Part.forget(edit self) { @known = none }
 

@@ -247,7 +247,7 @@ fn Session.learn_rules(edit self, params: [Raw]) -> List<Text> {
 fn Session.track_batch(edit self, line: Message) {
   // The bot's own multiline message opens and closes with its prefix.
   if line.source is some(source) and @is_bot(source.name) and not @is_history(line) {
-    @keep_room_for(source)
+    @doubt_address(source)
   }
 
   marked_id = charset.to_text(line.params.first() else return)
@@ -316,12 +316,6 @@ fn Session.doubt_address(edit self, shown: Source) {
   edit bot = @bot else return
   if shown.user is some(user) { bot.user.compare_with(user) }
   if shown.host is some(host) { bot.host.compare_with(host) }
-}
-
-fn Session.keep_room_for(edit self, shown: Source) {
-  edit bot = @bot else return
-  if shown.user is some(user) { bot.user.keep_room_for(user) }
-  if shown.host is some(host) { bot.host.keep_room_for(host) }
 }
 
 // The most bytes that the server may put in front of the bot's lines as it relays them.
