@@ -837,6 +837,24 @@ test "lines leave room for a host that only the bot's own batch shows" with scen
   })
 }
 
+test "live takes an announcement after a tab, a CR or a byte-order mark" with scenarios {
+  input: List<Text> = [
+    addressed_welcome,
+    motd_end,
+    "\t" + entry(["#a"], "hi"),
+    "\u{feff}" + entry(["#a"], "marked"),
+    " \t" + `{"to": ["#a"], "txt": "typo"}`,
+    "\r " + entry(["#a"], "last"),
+  ]
+
+  expect_live(
+    "--interval 0",
+    input,
+    ["PRIVMSG #a :hi", "PRIVMSG #a :marked", "PRIVMSG #a :last"],
+    ["5: not sent: txt isn't allowed here. Did you mean text?"],
+  )
+}
+
 type Happening =
   | server(Step)
   | finish_greeting
