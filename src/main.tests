@@ -855,6 +855,50 @@ test "live takes an announcement after a tab, a CR or a byte-order mark" with sc
   )
 }
 
+table Padding | bytes: [u8] {
+  space       | " "
+  tab         | "\t"
+  cr          | "\r"
+  mark        | "\u{feff}"
+}
+
+data Padded { before: List<Padding>, is_valid: Bool, after: List<Padding> }
+type PaddedQueue = List<Padded> where it.size <= 4
+
+fn Padded.line(self) -> List<u8> {
+  announcement = if @is_valid { hello } else { `{"to": ["#a"]}` }
+  pad(@before) + announcement.bytes + pad(@after) + "\n".bytes
+}
+
+fn pad(paddings: [Padding]) -> List<u8> { paddings.flat_map(padding => copy padding.bytes) }
+
+// The greeting comes last, so that each entry has the same line number in both.
+fn run_encode_and_live(queue: [u8]) -> (CommandResult, CommandResult) {
+  greeting = log_of([addressed_welcome, motd_end])
+  scenarios.write_file("greeting", greeting)
+  (
+    run_command("encode greeting", input: queue),
+    run_command("live --interval 0", input: concat([queue, greeting])),
+  )
+}
+
+test "however an announcement is padded, live sends or refuses it as encode does" (
+  queue: PaddedQueue,
+) with scenarios {
+  with_tool(() => {
+    (encoded, live) = run_encode_and_live(queue.flat_map(padded => padded.line()))
+    expect live == encoded
+  })
+}
+
+test "whichever byte begins a line, live sends just what encode does" with scenarios {
+  queue = List.filled_by(256, byte => concat([[u8(byte)], entry(["#a"], "{byte}"), "\n"]))
+  with_tool(() => {
+    (encoded, live) = run_encode_and_live(queue.join(""))
+    expect live.stdout == encoded.stdout
+  })
+}
+
 type Happening =
   | server(Step)
   | finish_greeting
