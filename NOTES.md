@@ -24,6 +24,7 @@
 12. Every line of a labeled announcement begins with its label, also after `live` splits the rest
     again.
 13. Labels change nothing about the lines of an announcement that has none.
+14. `live` sends or reports every announcement that `encode` would send.
 
 ## Other rules
 **Learning from a session**

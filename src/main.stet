@@ -46,6 +46,7 @@ const cannot_run: u8 = 2
 
 const read_size = 64 * 1024
 const byte_order_mark = "\u{feff}"
+const json_spaces = ascii_set(" \t\r")
 const not_a_message = "ignored a line that isn't an IRC message"
 
 data NoWelcome {}
@@ -194,7 +195,7 @@ fn Live.send_all(edit self) {
 }
 
 fn Live.take_in(edit self, line_number: Int, line: [u8], has_ending: Bool) {
-  if not line.trim_start_chars(" ").starts_with(`{`) {
+  if not is_announcement(line) {
     return learn_line(edit @learned, "-", line_number, line, has_ending)
   }
 
@@ -203,6 +204,15 @@ fn Live.take_in(edit self, line_number: Int, line: [u8], has_ending: Bool) {
   }
 
   @outbox.add(line_number, announcement)
+}
+
+// This passes over all that the JSON reader might, so no announcement is taken for a server's line.
+fn is_announcement(line: [u8]) -> Bool {
+  var rest = line
+  loop {
+    rest = rest.trim_start_chars(json_spaces)
+    rest = rest.strip_prefix(byte_order_mark) else return rest.starts_with(`{`)
+  }
 }
 
 // Prints all that may go now. If a line is waiting only for the pace, returns how long it has to.
