@@ -257,3 +257,48 @@ test "a log that's all in Latin-1 reads as it would in UTF-8" {
 
   expect decoded_latin1(lines) == decoded(lines, true)
 }
+
+const use_ascii = ":s 005 bot CASEMAPPING=ascii :are supported"
+
+test "a change in the rule for names neither splits a channel nor merges two" {
+  expect decoded([
+    ":ann[m]!a@h PRIVMSG #dev[ops] :before",
+    welcome,
+    use_ascii,
+    ":bob!b@h PRIVMSG #dev[ops] :after",
+    ":ann[m]!a@h QUIT :bye",
+    `:eve!e@h PRIVMSG #dev{ops} :elsewhere`,
+    welcome,
+    `:bob!b@h PRIVMSG #dev{ops} :same spelling`,
+    `:bob!b@h PRIVMSG #DEV{ops} :earliest`,
+    use_ascii,
+    `:eve!e@h PRIVMSG #DEV{ops} :apart again`,
+  ])
+    == [
+      "== #dev[ops] ==",
+      "<ann[m]> before",
+      "<bob> after",
+      "-- ann[m] quit (bye)",
+      "<bob> earliest",
+      "",
+      `== #dev{ops} ==`,
+      "<eve> elsewhere",
+      "<bob> same spelling",
+      "<eve> apart again",
+    ]
+}
+
+test "nor does a change to Unicode's rule" {
+  expect decoded([
+    ":Émile!e@h PRIVMSG #Équipe :before",
+    welcome,
+    ":s 005 bot UTF8MAPPING=rfc8265 :are supported",
+    ":bob!b@h PRIVMSG #équipe :after",
+    ":Émile!e@h QUIT :bye",
+  ]) == ["== #Équipe ==", "<Émile> before", "<bob> after", "-- Émile quit (bye)"]
+}
+
+test "two people stay in one conversation when a new rule sorts them the other way" {
+  expect decoded([":a[ PRIVMSG a_ :before", use_ascii, ":a[ PRIVMSG a_ :after"])
+    == ["== a_ and a[ ==", "<a[> before", "<a[> after"]
+}
