@@ -1,0 +1,167 @@
+// Compares `decode` with a slow model, which searches all that it has seen for every name.
+import ./message
+import ./transcript { Transcript }
+
+// Names with the same number are one name under that column's rule, and sort in that order.
+table Name    | text: Str | by_ascii: Int | by_strict: Int | by_rfc1459: Int | by_unicode: Int {
+  bracket     | "a["      | 0             | 1              | 0               | 0
+  upper       | "A["      | 0             | 1              | 0               | 0
+  brace       | `a{`      | 2             | 1              | 0               | 2
+  upper_brace | `A{`      | 2             | 1              | 0               | 2
+  caret       | "a^"      | 1             | 0              | 1               | 1
+  tilde       | "a~"      | 3             | 2              | 1               | 3
+  accent      | "é"       | 5             | 4              | 3               | 4
+  big_accent  | "É"       | 4             | 3              | 2               | 4
+}
+
+table Rule | tokens: Str {
+  ascii    | "-UTF8MAPPING CASEMAPPING=ascii"
+  strict   | "-UTF8MAPPING CASEMAPPING=rfc1459-strict"
+  rfc1459  | "-UTF8MAPPING CASEMAPPING=rfc1459"
+  unicode  | "UTF8MAPPING=rfc8265"
+}
+
+fn Rule.rank(self, name: Name) -> Int {
+  match self {
+    :ascii => name.by_ascii
+    :strict => name.by_strict
+    :rfc1459 => name.by_rfc1459
+    :unicode => name.by_unicode
+  }
+}
+
+// The first name is that of whoever acts.
+type Event =
+  | set_rule(Rule)
+  | reconnect
+  | speak(Name, channel: Name)
+  | whisper(Name, to: Name)
+  | part(Name, channel: Name)
+  | rename(Name, to: Name)
+  | quit(Name)
+
+// A conversation is named for a channel, or for two people.
+data Conversation { names: List<Name>, entries: List<Text> = [] }
+data Person { nick: Name, places: List<Int> = [] }
+
+data Model {
+  rule: Rule = :rfc1459,
+  conversations: List<Conversation> = [],
+  people: List<Person> = [],
+}
+
+// Takes in the event, and returns its line of the log.
+fn Model.run(edit self, event: Event) -> Text {
+  match event {
+    :set_rule(rule) => {
+      @rule = rule
+      ":s 005 bot {rule.tokens} :are supported"
+    }
+    :reconnect => {
+      @rule = :rfc1459
+      ":s 001 bot :Welcome"
+    }
+    :speak(nick, channel) => {
+      @show([channel], nick, "<{nick.text}> hi")
+      ":{nick.text} PRIVMSG #{channel.text} :hi"
+    }
+    :whisper(nick, other) => {
+      @show([nick, other].sorted_by(name => @rule.rank(name)), nick, "<{nick.text}> psst")
+      ":{nick.text} PRIVMSG {other.text} :psst"
+    }
+    :part(nick, channel) => {
+      @show([channel], nick, "-- {nick.text} left")
+      @leave(nick, channel)
+      ":{nick.text} PART #{channel.text}"
+    }
+    :rename(nick, new_nick) => {
+      if @show_departure(nick, "-- {nick.text} is now {new_nick.text}") is some(places) {
+        if @find_person(new_nick) is some(stale) { @people.remove(stale) }
+        @people.push(Person { nick: new_nick, places })
+      }
+
+      ":{nick.text} NICK {new_nick.text}"
+    }
+    :quit(nick) => {
+      _ = @show_departure(nick, "-- {nick.text} quit")
+      ":{nick.text} QUIT"
+    }
+  }
+}
+
+fn Model.find_person(self, nick: Name) -> Int? {
+  @people.find_where(person => person.nick == nick)
+    else @people.find_where(person => @rule.rank(person.nick) == @rule.rank(nick))
+}
+
+fn Model.find_conversation(self, names: [Name]) -> Int? {
+  @conversations.find_where(known => known.names == names or known.names.reversed() == names)
+    else @conversations.find_where(known => @ranks(known.names) == @ranks(names))
+}
+
+fn Model.ranks(self, names: [Name]) -> List<Int> { names.map(name => @rule.rank(name)).sorted() }
+
+fn Model.show(edit self, names: [Name], nick: Name, entry: Str) {
+  place = @find_conversation(names) else @conversations.size
+  if place == @conversations.size { @conversations.push(Conversation { names }) }
+  @conversations[place].entries.push(entry)
+
+  person = @find_person(nick) else @people.size
+  if person == @people.size { @people.push(Person { nick }) }
+  if not @people[person].places.has(place) { @people[person].places.push(place) }
+}
+
+fn Model.leave(edit self, nick: Name, channel: Name) {
+  place = @find_conversation([channel]) else return
+  person = @find_person(nick) else return
+  @people[person].places.retain(other => other != place)
+}
+
+// The nick is free afterward. Returns where it had been seen.
+fn Model.show_departure(edit self, nick: Name, entry: Str) -> List<Int>? {
+  person = @people.remove(try @find_person(nick))
+  for place in person.places { @conversations[place].entries.push(entry) }
+  person.places
+}
+
+fn Model.output(self) -> List<Text> {
+  var lines = List<Text>()
+  for conversation in @conversations {
+    mark = if conversation.names.size == 1 { "#" } else { "" }
+    if not lines.is_empty() { lines.push("") }
+    lines.push("== {mark}{conversation.names.map(name => name.text).join(" and ")} ==")
+    lines.extend(conversation.entries)
+  }
+
+  lines
+}
+
+// Returns what the program shows for the events, and what the model does.
+fn decoded(events: [Event]) -> (List<Text>, List<Text>) {
+  var real = Transcript.new(false), model = Model {}
+  for event in events { real.add(message.parse(model.run(event))) }
+  (real.finish(), model.output())
+}
+
+test "each name is the known one that's spelled the same, or else the earliest that matches" (
+  events: List<Event>,
+) {
+  (shown, expected) = decoded(events)
+  expect shown == expected
+}
+
+test "however the rule changes, no two conversations have one title" (events: List<Event>) {
+  titles = decoded(events).0.filter(line => line.starts_with("== "))
+  expect Set.of(titles).size == titles.size
+}
+
+test "a change of rule alone moves and merges nothing" (
+  earlier: List<Event>,
+  changes: List<Rule>,
+  rule: Rule,
+  later: List<Event>,
+) {
+  detour = changes.map(other => Event.set_rule(other))
+  expect decoded(earlier + detour + [:set_rule(rule)] + later).0
+    == decoded(earlier + [:set_rule(rule)] + later).0
+}
