@@ -25,6 +25,7 @@
     again.
 13. Labels change nothing about the lines of an announcement that has none.
 14. `live` sends or reports every announcement that `encode` would send.
+15. A change in the rule for names never starts a second conversation under the same title.
 
 ## Other rules
 **Learning from a session**
@@ -107,10 +108,16 @@
 **Decoding**
 - Messages, notices, CTCP, joins, parts, kicks and topics are shown. A nick change or a quit is
   shown where that person has been seen and hasn't left. Other commands are left out.
+- Each name is compared with the titles and nicks seen so far, by the rule that holds at its line.
+  If several match, it's the one that's spelled the same, or else the earliest. A change of rule
+  alone moves and merges nothing. A multiline message is compared when its batch ends.
+- A title or a nick is known by the spelling that it was first seen in. A quit or a nick change
+  frees the old nick, and a new nick counts as first seen then, in place of the one that it matches.
 - A replayed nick change or quit is shown only in the conversation whose history it's in. Nobody
   counts as seen, or as having left, because of a replay.
 - A multiline batch that never closes is shown where its connection ends.
 - A line with no prefix is taken to be the bot's own, so the encoder's output can be decoded.
 - A private conversation is named for the other party, or for both if neither is known as the bot.
+  Those two match its title in either order.
 - A `time` tag that isn't valid is ignored. A tab becomes a space, and other control characters and
   direction marks become U+FFFD.

@@ -75,8 +75,9 @@ fn Model.run(edit self, event: Event) -> Text {
       ":{nick.text} PART #{channel.text}"
     }
     :rename(nick, new_nick) => {
+      holder = @find_person(new_nick).map(at => @people[at].nick)
       if @show_departure(nick, "-- {nick.text} is now {new_nick.text}") is some(places) {
-        if @find_person(new_nick) is some(stale) { @people.remove(stale) }
+        @people.retain(person => person.nick != holder)
         @people.push(Person { nick: new_nick, places })
       }
 

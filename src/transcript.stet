@@ -6,18 +6,20 @@ import ./charset { to_text }
 import ./formatting
 import ./message { Message, Raw }
 import ./multiline { Joiner }
-import ./names { Key }
+import ./names { CaseMapping }
+import ./roster { Roster }
 import ./session { Session }
-
-data Conversation { title: Text, entries: List<Text> = [] }
 
 pub type Transcript {
   shows_tags: Bool,
   session: Session = Session.new(),
   joiner: Joiner = Joiner.new(),
-  conversations: Map<Key, Conversation> = Map(),
+  titles: Roster = Roster.new(),
+  nicks: Roster = Roster.new(),
+  // These two have each name as its roster spells it, which no change of rule can alter.
+  conversations: Map<Raw, List<Text>> = Map(),
   // The conversations that each nick was last seen in, live. A QUIT or a NICK doesn't name any.
-  whereabouts: Map<Key, Set<Key>> = Map(),
+  whereabouts: Map<Raw, Set<Raw>> = Map(),
 }
 
 // The line lacks a parameter that its command needs.
@@ -57,10 +59,10 @@ pub fn Transcript.finish(take self) -> List<Text> {
   @end_connection()
 
   var lines = List<Text>()
-  for _, edit conversation in @conversations {
+  for title, edit entries in @conversations {
     if not lines.is_empty() { lines.push("") }
-    lines.push("== {conversation.title} ==")
-    lines.append(replace(edit conversation.entries, []))
+    lines.push("== {to_text(title)} ==")
+    lines.append(replace(edit entries, []))
   }
 
   for edit line in lines { line = printf.replace_control_chars(line) }
@@ -109,19 +111,32 @@ fn Transcript.add_user_event(edit self, line: Message) {
 
   if @session.replayed_from(line) is some(title) { return @record(title, line, description) }
 
-  places = @whereabouts.swap_remove(@key(actor)) else return
+  known = @nicks.find([actor], @rule()) else return
+  previous_holder = if new_nick is some(nick) { @nicks.find([nick], @rule()) } else { none }
+  places = @free_nick(known) else panic("each known nick has whereabouts")
   entry = @entry(line, description)
   for place in places {
-    edit conversation = @conversations.get(place) else panic("a conversation is never removed")
-    conversation.entries.push(entry)
+    edit entries = @conversations.get(place) else panic("a conversation is never removed")
+    entries.push(entry)
   }
 
-  if new_nick is some(nick) { @whereabouts[@key(nick)] = places }
+  if previous_holder is some(holder) { _ = @free_nick(holder) }
+  if new_nick is some(nick) {
+    @nicks.add(nick)
+    @whereabouts[nick] = places
+  }
+}
+
+// Returns the conversations that the nick was in.
+fn Transcript.free_nick(edit self, known: [u8]) -> Set<Raw>? {
+  @nicks.remove(known)
+  @whereabouts.swap_remove(known)
 }
 
 fn Transcript.note_absence(edit self, nick: [u8], title: [u8]) {
-  place = @key(title)
-  if edit @whereabouts.get(@key(nick)) is some(places) { _ = places.swap_remove(place) }
+  place = @titles.find([title], @rule()) else return
+  known = @nicks.find([nick], @rule()) else return
+  if edit @whereabouts.get(known) is some(places) { _ = places.swap_remove(place) }
 }
 
 fn reason(params: [Raw]) -> Text {
@@ -140,26 +155,29 @@ fn is_before_registration(line: Message) -> Bool {
 }
 
 // A private conversation is named for the other party, or for both if neither is known as the bot.
-fn Transcript.private_title(self, line: Message, target: [u8]) -> Raw {
+fn Transcript.private_title(edit self, line: Message, target: [u8]) -> Raw {
   speaker = @speaker(line)
   if is_before_registration(line) or @session.is_bot(target) { return speaker }
   if line.source is none or @session.is_bot(speaker) { return target }
 
   // They go in the order of their names as shown, and either may be the speaker.
-  parties: List<Raw> = [speaker, target]
-  parties.sorted_by(name => (@key(to_text(name)), @key(name))).join(" and ")
+  rule = @rule()
+  var parties: List<Raw> = [speaker, target]
+  parties.sort_by(name => (rule.key(to_text(name)), rule.key(name)))
+  title = parties.join(" and ")
+
+  // An earlier rule may have sorted them the other way.
+  @titles.find([title, parties.reversed().join(" and ")], rule) else title
 }
 
-fn Transcript.key(self, name: [u8]) -> Key { @session.rules.name_rule().key(name) }
+fn Transcript.rule(self) -> CaseMapping { @session.rules.name_rule() }
 
 fn Transcript.record(edit self, title: [u8], line: Message, description: Str) {
-  place = @key(title)
+  place = @titles.enter(title, @rule())
   entry = @entry(line, description)
-  @conversations
-    .get_or_insert_by(place, () => Conversation { title: to_text(title) }).entries
-    .push(entry)
+  @conversations.get_or_insert(place, []).push(entry)
   if not @session.is_history(line) {
-    @whereabouts.get_or_insert(@key(@speaker(line)), Set()).add(place)
+    @whereabouts.get_or_insert(@nicks.enter(@speaker(line), @rule()), Set()).add(place)
   }
 }
 

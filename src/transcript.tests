@@ -302,3 +302,16 @@ test "two people stay in one conversation when a new rule sorts them the other w
   expect decoded([":a[ PRIVMSG a_ :before", use_ascii, ":a[ PRIVMSG a_ :after"])
     == ["== a_ and a[ ==", "<a[> before", "<a[> after"]
 }
+
+test "a new nick displaces just one of two that an earlier rule told apart" {
+  renamer = each("a[", "ann")
+  expect decoded([
+    use_ascii,
+    ":a[ JOIN #a",
+    ":ann JOIN #a",
+    `:A{ JOIN #b`,
+    welcome,
+    ":{renamer} NICK A[",
+    `:A{ QUIT`,
+  ])[3..] == ["-- {renamer} is now A[", "", "== #b ==", `-- A{ joined`, `-- A{ quit`]
+}

@@ -79,3 +79,12 @@ assert b"host: unknown\nprefix: 81 bytes\n" in run(["status", "-"], log)
 # A long name that's all Latin-1, which Unicode's rules compare a byte at a time.
 log = GREETING + b":s 005 bot CASEMAPPING=rfc8265\r\n:ann JOIN #" + b"\xe9" * 1_000_000 + b"\r\n"
 assert run(["decode"], log).decode() == f"== #{'é' * 1_000_000} ==\n-- ann joined\n"
+
+# Many names that one rule tells apart and the next doesn't, while the rule keeps changing.
+ASCII, RFC1459 = b":s 005 bot CASEMAPPING=ascii\r\n", b":s 005 bot -CASEMAPPING\r\n"
+nicks = [f"{number:017b}".replace("0", "[").replace("1", "{").encode() for number in range(100_000)]
+log = GREETING + b"".join(ASCII + b":n%b JOIN #%b\r\n" % (nick, nick) + RFC1459 for nick in nicks)
+log += b"".join(ASCII + RFC1459 + b":N%b QUIT\r\n" % nicks[0] for _ in nicks)
+assert run(["decode"], log) == b"\n".join(
+    b"== #%b ==\n-- n%b joined\n-- N%b quit\n" % (nick, nick, nicks[0]) for nick in nicks
+)
