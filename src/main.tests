@@ -899,6 +899,48 @@ test "whichever byte begins a line, live sends just what encode does" with scena
   })
 }
 
+test "decode shows an event in each channel of its list" with scenarios {
+  log = log_of([
+    addressed_welcome,
+    "JOIN #a,#b secret",
+    ":ann!a@h PRIVMSG #a :hi",
+    ":ann!a@h PART #a,#b :lunch",
+    ":ann!a@h QUIT :bye",
+    ":eve!e@h JOIN #a,#b",
+    "KICK #a,#b eve,bob :spam",
+    "KICK #b cy,di",
+    "KICK #a,#b eve",
+    ":eve!e@h QUIT",
+  ])
+
+  expected = """
+    == #a ==
+    -- bot joined
+    <ann> hi
+    -- ann left (lunch)
+    -- eve joined
+    -- bot kicked eve (spam)
+
+    == #b ==
+    -- bot joined
+    -- ann left (lunch)
+    -- eve joined
+    -- bot kicked bob (spam)
+    -- bot kicked cy
+    -- bot kicked di
+    -- eve quit
+
+    """
+
+  with_tool(() => {
+    expect run_command("decode", input: log) == CommandResult {
+      exit_code: 1,
+      stdout: expected,
+      stderr: "linebudget: -:9: ignored a line that isn't an IRC message\n",
+    }
+  })
+}
+
 type Happening =
   | server(Step)
   | finish_greeting
