@@ -30,13 +30,18 @@ fn Rule.rank(self, name: Name) -> Int {
   }
 }
 
+type Names = List<Name> where 1 <= it.size <= 3
+
 // The first name is that of whoever acts.
 type Event =
   | set_rule(Rule)
   | reconnect
-  | speak(Name, channel: Name)
+  | speak(Name, channels: Names)
   | whisper(Name, to: Name)
-  | part(Name, channel: Name)
+  | join(Name, channels: Names)
+  | set_topic(Name, channels: Names)
+  | part(Name, channels: Names)
+  | kick(Name, channels: Names, nicks: Names)
   | rename(Name, to: Name)
   | quit(Name)
 
@@ -48,6 +53,7 @@ data Model {
   rule: Rule = :rfc1459,
   conversations: List<Conversation> = [],
   people: List<Person> = [],
+  refused_count: Int = 0,
 }
 
 // Takes in the event, and returns its line of the log.
@@ -61,18 +67,33 @@ fn Model.run(edit self, event: Event) -> Text {
       @rule = :rfc1459
       ":s 001 bot :Welcome"
     }
-    :speak(nick, channel) => {
-      @show([channel], nick, "<{nick.text}> hi")
-      ":{nick.text} PRIVMSG #{channel.text} :hi"
+    :speak(nick, channels) => {
+      for channel in channels { @show([channel], nick, "<{nick.text}> hi") }
+      ":{nick.text} PRIVMSG {list_of("#", channels)} :hi"
     }
     :whisper(nick, other) => {
       @show([nick, other].sorted_by(name => @rule.rank(name)), nick, "<{nick.text}> psst")
       ":{nick.text} PRIVMSG {other.text} :psst"
     }
-    :part(nick, channel) => {
-      @show([channel], nick, "-- {nick.text} left")
-      @leave(nick, channel)
-      ":{nick.text} PART #{channel.text}"
+    :join(nick, channels) => {
+      for channel in channels { @show([channel], nick, "-- {nick.text} joined") }
+      ":{nick.text} JOIN {list_of("#", channels)} key,key"
+    }
+    :set_topic(nick, channels) => {
+      for channel in channels { @show([channel], nick, "-- {nick.text} set the topic: a,b") }
+      ":{nick.text} TOPIC {list_of("#", channels)} :a,b"
+    }
+    :part(nick, channels) => {
+      for channel in channels {
+        @show([channel], nick, "-- {nick.text} left")
+        @leave(nick, channel)
+      }
+
+      ":{nick.text} PART {list_of("#", channels)}"
+    }
+    :kick(nick, channels, nicks) => {
+      @kick(nick, if channels is [only] { List.filled(nicks.size, only) } else { channels }, nicks)
+      ":{nick.text} KICK {list_of("#", channels)} {list_of("", nicks)}"
     }
     :rename(nick, new_nick) => {
       holder = @find_person(new_nick).map(at => @people[at].nick)
@@ -88,6 +109,22 @@ fn Model.run(edit self, event: Event) -> Text {
       ":{nick.text} QUIT"
     }
   }
+}
+
+fn list_of(mark: Str, names: [Name]) -> Text { names.map(name => "{mark}{name.text}").join(",") }
+
+// Everyone who's named has left afterward, even if that's the kicker.
+fn Model.kick(edit self, kicker: Name, channels: [Name], nicks: [Name]) {
+  if channels.size != nicks.size {
+    @refused_count += 1
+    return
+  }
+
+  for at, nick in nicks {
+    @show([channels[at]], kicker, "-- {kicker.text} kicked {nick.text}")
+  }
+
+  for at, nick in nicks { @leave(nick, channels[at]) }
 }
 
 fn Model.find_person(self, nick: Name) -> Int? {
@@ -139,14 +176,16 @@ fn Model.output(self) -> List<Text> {
 
 // Returns what the program shows for the events, and what the model does.
 fn decoded(events: [Event]) -> (List<Text>, List<Text>) {
-  var real = Transcript.new(false), model = Model {}
-  for event in events { real.add(message.parse(model.run(event))) }
+  var real = Transcript.new(false), model = Model {}, refused_count = 0
+  for event in events {
+    real.add(message.parse(model.run(event))) catch _ { refused_count += 1 }
+    expect refused_count == model.refused_count
+  }
+
   (real.finish(), model.output())
 }
 
-test "each name is the known one that's spelled the same, or else the earliest that matches" (
-  events: List<Event>,
-) {
+test "each event is shown just where the model has it" (events: List<Event>) {
   (shown, expected) = decoded(events)
   expect shown == expected
 }
@@ -154,6 +193,10 @@ test "each name is the known one that's spelled the same, or else the earliest t
 test "however the rule changes, no two conversations have one title" (events: List<Event>) {
   titles = decoded(events).0.filter(line => line.starts_with("== "))
   expect Set.of(titles).size == titles.size
+}
+
+test "no title is a list" (events: List<Event>) {
+  expect not decoded(events).0.any(line => line.starts_with("== ") and line.has(','))
 }
 
 test "a change of rule alone moves and merges nothing" (
