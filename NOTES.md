@@ -108,6 +108,9 @@
 **Decoding**
 - Messages, notices, CTCP, joins, parts, kicks and topics are shown. A nick change or a quit is
   shown where that person has been seen and hasn't left. Other commands are left out.
+- A message, a join, a part or a topic is shown once for each entry in its list of targets. A KICK
+  gives a line for each nick in its list, in its one channel or in the one at the same position.
+  With any other number of channels, it can't be decoded, and none of it is shown.
 - Each name is compared with the titles and nicks seen so far, by the rule that holds at its line.
   If several match, it's the one that's spelled the same, or else the earliest. A change of rule
   alone moves and merges nothing. A multiline message is compared when its batch ends.

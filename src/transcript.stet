@@ -22,7 +22,7 @@ pub type Transcript {
   whereabouts: Map<Raw, Set<Raw>> = Map(),
 }
 
-// The line lacks a parameter that its command needs.
+// The line lacks a parameter that its command needs, or a KICK's two lists don't pair up.
 pub data Incomplete {}
 
 pub fn Transcript.new(shows_tags: Bool) -> Transcript { Transcript { shows_tags } }
@@ -82,19 +82,45 @@ fn Transcript.add_speech(edit self, line: Message) {
 }
 
 fn Transcript.add_channel_event(edit self, line: Message) {
-  [channel, ..] = line.params else fail Incomplete {}
   actor = @speaker(line)
-  (event, leaver): (Text, Raw?) = match (line.command[..], line.params[1..]) {
+  events = channel_events(line, actor)
+  for event in events {
+    @record(event.channel, line, "-- {to_text(actor)} {event.deed}")
+  }
+
+  // This comes last, since each entry counts the actor as seen, and a kicker may be in the list.
+  if @session.is_history(line) { return }
+  for event in events {
+    if event.leaver is some(nick) { @note_absence(nick, event.channel) }
+  }
+}
+
+data ChannelEvent { channel: [u8], deed: Text, leaver: [u8]? }
+
+fn channel_events(line: Message, actor: [u8]) -> List<ChannelEvent> {
+  [channels, ..] = line.params else fail Incomplete {}
+  (deed, leaver): (Text, [u8]?) = match (line.command[..], line.params[1..]) {
     ("JOIN", _) => ("joined", none)
     ("PART", rest) => ("left{reason(rest)}", actor)
-    ("KICK", [nick, ..]) => ("kicked {to_text(nick)}{reason(line.params[2..])}", nick)
+    ("KICK", [nicks, ..]) => return kicks(channels, nicks, line.params[2..])
     ("TOPIC", ["", ..]) => ("cleared the topic", none)
     ("TOPIC", [topic, ..]) => ("set the topic: {readable(topic)}", none)
     else => fail Incomplete {}
   }
 
-  @record(channel, line, "-- {to_text(actor)} {event}")
-  if leaver is some(nick) and not @session.is_history(line) { @note_absence(nick, channel) }
+  channels.split(',').map(channel => ChannelEvent { channel, deed, leaver })
+}
+
+// A KICK names one channel for all of its nicks, or one for each.
+fn kicks(channel_list: [u8], nick_list: [u8], rest: [Raw]) -> List<ChannelEvent> {
+  (channels, nicks) = (channel_list.split(',').list(), nick_list.split(',').list())
+  if channels.size != 1 and channels.size != nicks.size { fail Incomplete {} }
+
+  List.filled_by(nicks.size, at => ChannelEvent {
+    channel: if channels is [only] { only } else { channels[at] },
+    deed: "kicked {to_text(nicks[at])}{reason(rest)}",
+    leaver: nicks[at],
+  })
 }
 
 fn Transcript.add_user_event(edit self, line: Message) {

@@ -315,3 +315,8 @@ test "a new nick displaces just one of two that an earlier rule told apart" {
     `:A{ QUIT`,
   ])[3..] == ["-- {renamer} is now A[", "", "== #b ==", `-- A{ joined`, `-- A{ quit`]
 }
+
+test "someone who kicks themselves along with others has left" {
+  expect decoded([":ann KICK #a ann,bob", ":ann QUIT"])
+    == ["== #a ==", "-- ann kicked ann", "-- ann kicked bob"]
+}

@@ -88,3 +88,10 @@ log += b"".join(ASCII + RFC1459 + b":N%b QUIT\r\n" % nicks[0] for _ in nicks)
 assert run(["decode"], log) == b"\n".join(
     b"== #%b ==\n-- n%b joined\n-- N%b quit\n" % (nick, nick, nicks[0]) for nick in nicks
 )
+
+# One line that joins many channels, and one that kicks someone from each.
+rooms, kicked = ",".join(names), ",".join("ann" for _ in names)
+log = GREETING + f":ann JOIN {rooms}\r\nKICK {rooms} {kicked}\r\n:ann QUIT\r\n".encode()
+assert run(["decode"], log).decode() == "\n".join(
+    f"== {name} ==\n-- ann joined\n-- bot kicked ann\n" for name in names
+)
