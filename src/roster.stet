@@ -22,7 +22,8 @@ pub fn Roster.find(edit self, spellings: [[u8]], rule: CaseMapping) -> Raw? {
     if @positions.has(spelling) { return spelling }
   }
 
-  @added[try spellings.filter_map(spelling => @earliest_match(spelling, rule)).min()]
+  earliest = try spellings.filter_map(spelling => @earliest_match(spelling, rule)).min()
+  name_at(@added, earliest)
 }
 
 // Like `find`, but a name that isn't known is added.
@@ -50,9 +51,13 @@ fn Roster.earliest_match(edit self, name: [u8], rule: CaseMapping) -> Size? {
 
   edit matches = index.by_key.get(rule.key(name)) else return none
   while matches.first() is some(position) {
-    if @positions.get(@added[position]) == position { return position }
+    if @positions.get(name_at(@added, position)) == position { return position }
     matches.pop_front()  // That name has been removed.
   }
 
   none
+}
+
+fn name_at(added: [Raw], position: Size) -> [u8] {
+  added.get(position) else panic("an index holds only positions of names that were added")
 }
