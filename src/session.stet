@@ -133,6 +133,23 @@ pub fn Session.learn(edit self, line: Message) -> List<Text> {
     @bot is some(bot) and allows_for(bot, source)
   }
 
+  // What's shown while a welcome is awaited is held, until that welcome or an ERROR.
+  claim @early_addresses
+    == if (old self).is_history(line) {
+      old @early_addresses
+    } else if line.command == "ERROR" or (line.command == "001" and @bot is not none) {
+      []
+    } else if (old self).awaits_welcome() and replies.own_address(line) is some(shown) {
+      old @early_addresses + [shown]
+    } else {
+      old @early_addresses
+    }
+
+  // And the welcome leaves room for all that was held.
+  claim if line.command == "001" and not (old self).is_history(line) and @bot is some(bot) {
+    every shown in old @early_addresses { allows_for(bot, shown) }
+  }
+
   // A reply never makes anything known, and one about other people changes nothing.
   claim if replies.addresses(line) is some(addresses) {
     only_adds_doubt(old @bot, @bot)
@@ -210,6 +227,8 @@ fn Session.follow_stage(edit self, line: Message) {
 
 // A server may hide the bot's host, or log it in, while it's still registering.
 fn Session.hold_early_address(edit self, line: Message) {
+  claim identical(self, Session { ..old self, early_addresses: @early_addresses })
+
   if @awaits_welcome() and not @is_history(line) and replies.own_address(line) is some(shown) {
     @early_addresses.push(shown)
   }
@@ -221,7 +240,21 @@ fn Session.start_connection(edit self, params: [Raw]) {
   nick = Word.of(params.first() else "") else return
   @bot = Bot { name: nick }
   @learn_from_welcome(params)
-  for shown in replace(edit @early_addresses, []) { @doubt_address(shown) }
+  @doubt_each(replace(edit @early_addresses, []))
+}
+
+fn Session.doubt_each(edit self, addresses: [Source]) {
+  claim only_adds_doubt(old @bot, @bot)
+  claim identical(self, Session { ..old self, bot: @bot })
+  claim if @bot is some(bot) {
+    every shown in addresses { allows_for(bot, shown) }
+  }
+
+  for shown in addresses {
+    invariant only_adds_doubt(old @bot, @bot)
+
+    @doubt_address(shown)
+  }
 }
 
 // Many servers end their welcome with the bot's whole prefix. Part of one may be a mail address.
@@ -245,6 +278,8 @@ fn Session.learn_rules(edit self, params: [Raw]) -> List<Text> {
 }
 
 fn Session.track_batch(edit self, line: Message) {
+  claim only_adds_doubt(old @bot, @bot)
+
   // The bot's own multiline message opens and closes with its prefix.
   if line.source is some(source) and @is_bot(source.name) and not @is_history(line) {
     @doubt_address(source)
