@@ -58,7 +58,7 @@ spec fn is_true_of(bot: Bot?, real: Prefix) -> Bool {
 spec fn could_report(line: Message, was: Prefix, now: Prefix, mapping: CaseMapping) -> Bool {
   is_own = line.source is some(source) and mapping.is_same(was.nick, source.name)
 
-  // A message may be history that has no batch to mark it, and then its prefix is an old one.
+  // A message or its BATCH line may be history that nothing marks, and then its prefix is old.
   may_be_old = line.command is "PRIVMSG" | "NOTICE" | "TAGMSG" | "BATCH"
   if is_own
       and not may_be_old
@@ -250,11 +250,7 @@ fn Session.doubt_each(edit self, addresses: [Source]) {
     every shown in addresses { allows_for(bot, shown) }
   }
 
-  for shown in addresses {
-    invariant only_adds_doubt(old @bot, @bot)
-
-    @doubt_address(shown)
-  }
+  for shown in addresses { @doubt_address(shown) }
 }
 
 // Many servers end their welcome with the bot's whole prefix. Part of one may be a mail address.
