@@ -1,12 +1,7 @@
 # Notes
 
 ## Open questions
-- **Should formatting that a label leaves on carry into the text?** The ticket puts nothing between
-  the two, but then a bold label would turn bold text plain. To keep rule 6, a reset (0x0F) follows
-  such a label. One also parts a label from text that its last color code would swallow.
-- **What if a label has a CR, an LF, a NUL or the CTCP byte?** Sending it as it was given would
-  break rule 3, so the announcement is refused. The alternative is to send U+FFFD for each, but then
-  the lines wouldn't begin with the label that readers filter by.
+None.
 
 ## Rules that must always hold
 1. No line loses its ending: it fits the server's limit after the bot's prefix is added.
@@ -82,11 +77,14 @@
 **Labels**
 - A label's bytes come off a line's room first, as those of `ACTION ` do. The rules for grouping,
   splitting and lack of room apply to what's left.
-- The reset after a label that leaves formatting on is on every line, and counts as the label's.
+- A reset (0x0F) follows a label that leaves formatting on, so that none carries into the text. It's
+  on every line, and counts as the label's.
 - If a label leaves none on, but ends in a color code that a line's first characters would lengthen,
-  as a digit would a bare 0x03, just that line has a reset. It counts as reopened formatting does.
+  as a digit would a bare 0x03, just that line has a reset. It counts as reopened formatting does,
+  but not toward a group's size.
 - A label alone doesn't make a line worth sending, or a text worth accepting.
-- An empty label is the same as none. One that isn't a string, even `null`, is refused.
+- An empty label is the same as none. One that isn't a string, even `null`, is refused, and so is
+  one with a CR, an LF, a NUL or the CTCP byte.
 
 **Running live**
 - An announcement's turn comes when its first line could be printed, pace and all.
