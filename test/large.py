@@ -95,3 +95,11 @@ log = GREETING + f":ann JOIN {rooms}\r\nKICK {rooms} {kicked}\r\n:ann QUIT\r\n".
 assert run(["decode"], log).decode() == "\n".join(
     f"== {name} ==\n-- ann joined\n-- bot kicked ann\n" for name in names
 )
+
+# Many host changes before the welcome, of which only the first is long.
+log = b":s 396 * " + b"h" * 70 + b" :is your host\r\n" + b":s 396 * h :is your host\r\n" * 300_000
+assert b"host: unknown\nprefix: 81 bytes\n" in run(["status", "-"], log + GREETING)
+
+# An announcement after a great deal of padding.
+log = GREETING + MOTD_END + b" \t\r" * 1_000_000 + b'{"to": ["#a"], "text": "hi"}\n'
+assert run(["live"], log) == b"PRIVMSG #a :hi\r\n"
