@@ -48,7 +48,7 @@ Below, the session begins with `:s 001 bot :Welcome bot!~bot@h.example`, and HOS
 `#a` on a 512-byte server.
 
 ### Bugs, worst first
-Both are narrow.
+Both are narrow. The first has since been mended, and the owner has left the second as it is.
 1. **A new host on the bot's own BATCH line is missed.**
    - Input: the session's last line is `:bot!~bot@HOST BATCH +1 draft/multiline #a`.
    - Right answer: lines fit. NOTES.md says that the host comes from the prefix of the bot's "own
@@ -65,7 +65,8 @@ Both are narrow.
    - What it did: `encode` grouped all four, which left 46 bytes, and put `ready.` on a second line.
 
 ### Left for the owner
-Each of these follows the tickets or NOTES.md, but could hurt a user.
+Each of these follows the tickets or NOTES.md, but could hurt a user. The announcement with a tab
+has since been mended, and the owner has left the rest as they are.
 - **After a reconnection, `live` sends as soon as it reads 376.** Five waiting lines came out at
   once, before the bot could have joined its channels. A channel that bars outsiders would reject
   them, and nothing is reported. If the server hides the host just after 376, they're 533 bytes.
@@ -102,7 +103,7 @@ was tried. The last review's two bugs are still there. WELCOME stands for
 `:s 001 bot :Welcome bot!~bot@h.example`, and HOST and the sizes are as above.
 
 ### Bugs, worst first
-Both are in `decode`, and give no warning and exit code 0.
+Both are in `decode`, and give no warning and exit code 0. Both have since been mended.
 1. **Once the rule for names changes, one channel is shown as two, and two as one.** That happens in
    a log that begins partway through a connection, as a daily log does, and then has a reconnection.
    - Input:
@@ -130,7 +131,8 @@ Both are in `decode`, and give no warning and exit code 0.
    - What it did: put the join and the part under `== #a,#b ==`, and showed the quit in `#a`.
 
 ### Left for the owner
-Each of these follows NOTES.md or isn't covered by it, but could hurt a user.
+Each of these follows NOTES.md or isn't covered by it, but could hurt a user. A 396 or 900 before
+the welcome now counts, and the owner has left the rest as they are.
 - **What the server says before its welcome is forgotten.** With a 396 and a 900 that show HOST just
   before WELCOME, as a login during registration could give, `encode` and `live` made 533 bytes. A
   `LINELEN=300` sent then is lost too. The alternative is to let such lines cast doubt on the
