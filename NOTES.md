@@ -4,23 +4,20 @@
 None.
 
 ## Rules that must always hold
-1. No line loses its ending: it fits the server's limit after the bot's prefix is added.
+1. No line loses its ending: with the bot's prefix added, it fits the server's limit. For `live`,
+   those are the prefix and the limits that are known as the line is printed.
 2. No character is cut in two.
 3. Nothing in a message, a label or a recipient's name is ever taken for a command.
-4. Every recipient gets one copy, however many ways its name is spelled.
-5. No line names more recipients than the server allows.
-6. Everything visible in a message arrives, in order, and formatted as it was written.
-7. Nothing that someone says on IRC can control the terminal that shows the decoded conversation.
+4. No line names more recipients than the server allows.
+5. Each recipient, however many ways its name is spelled, gets everything visible in an announcement
+   once, in order and formatted as it was written, or else the announcement is reported. In `live`,
+   that holds whatever changes meanwhile, and for every announcement that `encode` would send.
+6. Every line of a labeled announcement begins with its label, also after `live` splits the rest
+   again.
+7. `live` never prints lines faster than its pace allows.
 8. Nobody else is taken for the bot.
-9. `live` never prints lines faster than its pace allows.
-10. Each line that `live` prints fits the prefix and the limits that are known at that moment.
-11. Whatever changes while `live` sends an announcement, each recipient gets the whole text once, in
-    order and formatted as written, or the announcement is reported.
-12. Every line of a labeled announcement begins with its label, also after `live` splits the rest
-    again.
-13. Labels change nothing about the lines of an announcement that has none.
-14. `live` sends or reports every announcement that `encode` would send.
-15. A change in the rule for names never starts a second conversation under the same title.
+9. Nothing that someone says on IRC can control the terminal that shows the decoded conversation.
+10. A change in the rule for names never starts a second conversation under the same title.
 
 ## Other rules
 **Learning from a session**
