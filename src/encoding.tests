@@ -201,6 +201,19 @@ fn accept(announcement: Announcement, rules: Rules) {
   delivery.adapt(known_bot(), rules)
 }
 
+test "with neither room nor text, encode finds no room and a delivery no text" {
+  blank = Announcement { to: ["#a"], text: " " }
+  expect sent(blank, limits(each(1, 34))) fails :no_room(_)
+  expect accept(blank, limits(each(1, 34))) fails :no_text
+}
+
+test "a byte that can't be sent counts as one toward a group's size, though its mark is longer" {
+  (first, second) = ("a".repeat(30), "b".repeat(30))
+  news = Announcement { to: [first, second], text: "\u{0}".repeat(20) }
+  expected = [14, 6].map(count => "PRIVMSG {first},{second} :{"\u{fffd}".repeat(count)}\r\n")
+  expect sent(news, limits(135, 2)) == expected and delivered(news, [limits(135, 2)]) == expected
+}
+
 test "the rest is split again, for less room or for more" {
   counting = Announcement { to: ["#a"], text: "one \u{2}two three four five six" }
   expect delivered(counting, [limits(44), limits(42), limits(512)]) == [

@@ -1036,3 +1036,123 @@ test "whatever happens meanwhile, live gets each text to its recipients once, at
     }
   })
 }
+
+test "formatting carries over blank lines, and over bytes that can't be sent" with scenarios {
+  text = "\u{3}4Red text that runs past a line\n,5 more\u{f}\n\u{3}1,1   \u{f}\n   \nend\u{0}\u{1}"
+  expect_both(
+    "LINELEN=60",
+    [entry(["#a"], text)],
+    [
+      "PRIVMSG #a :\u{3}4Red text that runs past ",
+      "PRIVMSG #a :\u{3}04a line",
+      "PRIVMSG #a :\u{3}04\u{2}\u{2},5 more\u{f}",
+      "PRIVMSG #a :\u{3}1,1   \u{f}",
+      "PRIVMSG #a :end\u{fffd}\u{fffd}",
+    ],
+  )
+}
+
+test "graphemes stay whole, and Unicode's spellings of a name get one copy" with scenarios {
+  queue = [entry(["#café", "#CAFE\u{301}"], "🇫🇷🇩🇪 abcdefghijklmne\u{301}z")]
+  expect_both("LINELEN=50 CASEMAPPING=rfc8265", queue, [
+    "PRIVMSG #café :🇫🇷",
+    "PRIVMSG #café :🇩🇪 abc",
+    "PRIVMSG #café :defghijklmn",
+    "PRIVMSG #café :e\u{301}z",
+  ])
+}
+
+test "a label neither formats the text, swallows it nor frames a command" with scenarios {
+  queue = [
+    entry(["#a"], "one\ntwo", label: "\u{2}[CI] "),
+    entry(["#a"], "never", label: "x\r\nQUIT :"),
+    entry(["#a"], "5 built\nall is well", label: "\u{3}03[CI]\u{3}"),
+  ]
+
+  expect_both(
+    "LINELEN=512",
+    queue,
+    [
+      "PRIVMSG #a :\u{2}[CI] \u{f}one",
+      "PRIVMSG #a :\u{2}[CI] \u{f}two",
+      "PRIVMSG #a :\u{3}03[CI]\u{3}\u{f}5 built",
+      "PRIVMSG #a :\u{3}03[CI]\u{3}all is well",
+    ],
+    ["a label can't have a line break, a NUL or the CTCP byte"],
+  )
+}
+
+test "live drops a waiting recipient that a new rule makes a repeat" with scenarios {
+  input: List<Text> = [
+    addressed_welcome,
+    ":s 005 bot CASEMAPPING=ascii :are supported",
+    motd_end,
+    entry(["a[", "b", `a{`], "5 built\nall is well", label: "\u{3}03[CI]\u{3}"),
+    ":s 005 bot CASEMAPPING=rfc1459 :are supported",
+  ]
+
+  expect_live("--burst 1 --interval 500", input, [
+    "PRIVMSG a[ :\u{3}03[CI]\u{3}\u{f}5 built",
+    "PRIVMSG a[ :\u{3}03[CI]\u{3}all is well",
+    "PRIVMSG b :\u{3}03[CI]\u{3}\u{f}5 built",
+    "PRIVMSG b :\u{3}03[CI]\u{3}all is well",
+  ])
+}
+
+test "status shows the tokens that override others, and doubts a malformed host" with scenarios {
+  log = log_of([
+    ":s 396 * @h.example :is now your host",
+    addressed_welcome,
+    ":s 005 bot TARGMAX=PRIVMSG:4,NOTICE: MAXTARGETS=9 UTF8MAPPING=rfc8265 CASEMAPPING=ascii "
+      + "LINELEN=x :are supported",
+    ":s 396 bot :is now your host",
+  ])
+
+  expected = """
+    nick: bot
+    user: ~bot
+    host: unknown
+    prefix: 75 bytes
+    line limit: 512 bytes
+    case mapping: rfc8265
+    PRIVMSG recipients: 4
+    NOTICE recipients: unlimited
+
+    """
+
+  with_tool(() => {
+    expect run_command("status -", input: log) == CommandResult {
+      stdout: expected,
+      stderr: "linebudget: -:3: ignored LINELEN=x, whose value isn't understood\n",
+    }
+  })
+}
+
+test "decode shows a batch's tags on each of its lines, and none on other lines" with scenarios {
+  log = log_of([
+    addressed_welcome,
+    `@time=2027-01-06T00:30:00+01:00;msgid=a\sb :ann!a@h BATCH +7 draft/multiline #a`,
+    "@batch=7 :ann!a@h PRIVMSG #a :\u{2}one\u{2} long ",
+    "@batch=7;draft/multiline-concat :ann!a@h PRIVMSG #a :line",
+    "@batch=7 :ann!a@h PRIVMSG #a :\u{1b}[2Jand\tanother",
+    ":ann!a@h BATCH -7",
+    ":bob!b@h PRIVMSG bot :\u{1}VERSION\u{1}",
+    "NOTICE bob :\u{1}VERSION 2\u{1}",
+  ])
+
+  tags = `{"time":"2027-01-06T00:30:00+01:00","msgid":"a b"}`
+  expected = """
+    == #a ==
+    [2027-01-05 23:30:00] <ann> one long line  {tags}
+    [2027-01-05 23:30:00] <ann> \u{fffd}[2Jand another  {tags}
+
+    == bob ==
+    -- bob sent CTCP VERSION
+    -- bot sent CTCP reply VERSION 2
+
+    """
+
+  with_tool(() => {
+    expect run_command("decode --tags", input: log) == CommandResult { stdout: expected }
+  })
+}

@@ -320,3 +320,34 @@ test "someone who kicks themselves along with others has left" {
   expect decoded([":ann KICK #a ann,bob", ":ann QUIT"])
     == ["== #a ==", "-- ann kicked ann", "-- ann kicked bob"]
 }
+
+test "a person is followed through a nick change, past a replay and a stranger's quit" {
+  expect decoded([
+    ":ann!a@h JOIN #a",
+    ":s BATCH +1 chathistory #b",
+    "@batch=1 :ann!a@h QUIT :long ago",
+    ":s BATCH -1",
+    ":ann!a@h PRIVMSG cy :psst",
+    ":cy!c@h PRIVMSG ANN :yes?",
+    ":ann!a@h NICK anna",
+    ":ann!x@y QUIT :a stranger",
+    ":anna!a@h QUIT :bye",
+  ])
+    == [
+      "== #a ==",
+      "-- ann joined",
+      "-- ann is now anna",
+      "-- anna quit (bye)",
+      "",
+      "== #b ==",
+      "-- ann quit (long ago)",
+      "",
+      "== ann and cy ==",
+      "<ann> psst",
+      "<cy> yes?",
+      "-- ann is now anna",
+      "-- anna quit (bye)",
+    ]
+}
+
+expect decoded([":ann JOIN 0"]) == ["== 0 ==", "-- ann joined"]
