@@ -15,7 +15,6 @@ pub type Delivery {
   sent: ProofOnly<List<Line>> = proof_only([]),
 }
   claim @served <= @to.size and every name in @to { is_one_parameter(name) }
-  claim splitting.is_inert(@script.label)
   claim @script.has(@start) and every _, place in @places { @script.has(place) }
   claim if @checked_mapping is some(mapping) { are_distinct(@to, mapping) }
 
@@ -30,7 +29,7 @@ pub type Delivery {
 pub fn Delivery.new(announcement: Announcement) -> Delivery {
   claim if succeeds {
     result.script.whole() == reading.meant(announcement.text)
-      and is_label_for(announcement.label, result.script.label)
+      and result.script.label.is_for(announcement.label)
       and result.to == announcement.to
       and result.kind == announcement.kind
       and result.sent.is_empty()
@@ -38,7 +37,7 @@ pub fn Delivery.new(announcement: Announcement) -> Delivery {
 
   Announcement { to, text, kind, label } = announcement
   check_recipients(to)
-  script = Script.new(text, label_to_send(label))
+  script = Script.new(text, Label.of(label) else fail Refusal.bad_label)
   if not script.has_text() { fail Refusal.no_text }
   Delivery { kind, start: script.start(), script, text_size: text.size, to }
 }

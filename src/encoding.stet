@@ -2,7 +2,7 @@
 part delivery, proofs/delivery, proofs/encoding
 
 import json { Json }
-import ./formatting
+import ./labels { Label }
 import ./names { CaseMapping }
 import ./reading
 import ./recipients
@@ -33,17 +33,17 @@ pub fn Refusal.reason(self) -> Text {
   }
 }
 
-pub type Line { pub readonly kind: Kind, pub readonly to: List<Text>, label: Text, text: Text }
+pub type Line { pub readonly kind: Kind, pub readonly to: List<Text>, label: Label, text: Text }
   claim not @to.is_empty() and every name in @to { is_one_parameter(name) }
-  claim splitting.is_inert(@label) and splitting.is_inert(@text)
-  claim reading.stay_apart(@label, @text)
+  claim reading.is_inert(@label.text) and reading.is_inert(@text)
+  claim reading.stay_apart(@label.text, @text)
 
 spec fn is_one_parameter(name: [u8]) -> Bool {
   name.size > 0
     and name[0] != ':'
     and not name.has(' ')
     and not name.has(',')
-    and splitting.is_inert(name)
+    and reading.is_inert(name)
 }
 
 // The line as it's sent.
@@ -58,12 +58,12 @@ pub fn Line.wire(self) -> Text {
 
   // It says what the Line does, so what's proved of Lines is true of what's sent.
   claim result == match @kind {
-    :privmsg => "PRIVMSG " + @to.join(",") + " :" + @label + @text + "\r\n"
-    :notice => "NOTICE " + @to.join(",") + " :" + @label + @text + "\r\n"
-    :action => "PRIVMSG " + @to.join(",") + " :\u{1}ACTION " + @label + @text + "\u{1}\r\n"
+    :privmsg => "PRIVMSG " + @to.join(",") + " :" + @label.text + @text + "\r\n"
+    :notice => "NOTICE " + @to.join(",") + " :" + @label.text + @text + "\r\n"
+    :action => "PRIVMSG " + @to.join(",") + " :\u{1}ACTION " + @label.text + @text + "\u{1}\r\n"
   }
 
-  frame(@kind, @to, @label, @text)
+  frame(@kind, @to, @label.text, @text)
 }
 
 fn frame(kind: Kind, to: [Text], label: Str, text: Str) -> Text {
@@ -78,13 +78,6 @@ spec fn relayed(lines: [Line], mapping: CaseMapping, key: [u8]) -> [[u8]] {
   )
 }
 
-// It's the label as it was given. Only one that could have a code can have a reset after it.
-spec fn is_label_for(given: [u8], sent: [u8]) -> Bool {
-  sent == given or (sent == given + "\u{f}" and has_control_byte(given))
-}
-
-spec fn has_control_byte(text: [u8]) -> Bool { text.any(byte => byte < ' ') }
-
 // It has recipients and something to read, each name could be a nick or a channel, the label is
 // harmless, and a line to any one of them would have 40 bytes left for text.
 spec fn is_sendable(announcement: Announcement, line_size: Int) -> Bool {
@@ -94,9 +87,10 @@ spec fn is_sendable(announcement: Announcement, line_size: Int) -> Bool {
     :action => "PRIVMSG  :\u{1}ACTION \u{1}\r\n".size
   }
 
-  label_size = announcement.label.size + if has_control_byte(announcement.label) { 1 } else { 0 }
+  label_size = announcement.label.size
+    + if labels.has_control_byte(announcement.label) { 1 } else { 0 }
   not announcement.to.is_empty()
-    and splitting.is_inert(announcement.label)
+    and reading.is_inert(announcement.label)
     and not reading.is_blank(reading.meant(announcement.text))
     and every name in announcement.to {
       is_one_parameter(name)
@@ -143,7 +137,7 @@ pub fn encode(announcement: Announcement, bot: Bot, rules: Rules) -> List<Line> 
   }
 
   claim if succeeds {
-    every line in result { is_label_for(announcement.label, line.label) }
+    every line in result { line.label.is_for(announcement.label) }
   }
 
   // Nobody else gets any of it.
@@ -155,7 +149,7 @@ pub fn encode(announcement: Announcement, bot: Bot, rules: Rules) -> List<Line> 
 
   Announcement { to, text, kind, label: given_label } = announcement
   check_recipients(to)
-  label = label_to_send(given_label)
+  label = Label.of(given_label) else fail Refusal.bad_label
 
   budget = line_budget(bot, rules) else fail Refusal.no_room(to)
   limit = rules.target_limit(kind.command)
@@ -210,15 +204,6 @@ fn check_recipients(to: [Text]) {
   }
 }
 
-// Each line's text expects to start with no formatting, and its codes would undo the label's.
-fn label_to_send(given: Str) -> Text {
-  claim succeeds == splitting.is_inert(given)
-  claim if succeeds { is_label_for(given, result) and splitting.is_inert(result) }
-
-  if given.bytes.any(byte => byte is '\r' | '\n' | 0x00 | 0x01) { fail Refusal.bad_label }
-  formatting.closed(given)
-}
-
 // The most that a line may take as it's sent, or none if the prefix alone is over the limit.
 fn line_budget(bot: Bot, rules: Rules) -> Size? {
   Size.of(rules.line_limit - session.prefix_size(bot, rules))
@@ -230,7 +215,7 @@ fn room_kept_for_text(text_size: Int, shared_room: Int) -> Int {
   max(min(text_size, shared_room / 2), splitting.ample_room)
 }
 
-fn room_left(budget: Size, kind: Kind, group: [Text], label: Str) -> Int {
+fn room_left(budget: Size, kind: Kind, group: [Text], label: Label) -> Int {
   claim result
     == budget
       - kind.command.word.size
@@ -238,13 +223,12 @@ fn room_left(budget: Size, kind: Kind, group: [Text], label: Str) -> Int {
       - kind.after_text.size
       - "  :\r\n".size
       - group.join(",").size
-      - label.size
+      - label.text.size
 
-  budget - frame(kind, group, "", "").size - label.size
+  budget - frame(kind, group, "", "").size - label.text.size
 }
 
-fn lines_to(group: [Text], kind: Kind, label: Str, text: Str, budget: Size) -> List<Line> {
-  proved require splitting.is_inert(label)
+fn lines_to(group: [Text], kind: Kind, label: Label, text: Str, budget: Size) -> List<Line> {
   proved require not group.is_empty() and every name in group { is_one_parameter(name) }
   claim if succeeds {
     every line in result { line.wire().size <= budget }

@@ -84,3 +84,11 @@ pub spec fn is_outside_codes(text: [u8], cut: Int) -> Bool {
 pub spec fn stay_apart(first: [u8], second: [u8]) -> Bool {
   plain(first + second) == plain(first) + plain(second)
 }
+
+// Has no byte that a server or a client could take for the edge of a command. The last of these
+// marks a CTCP request, such as DCC SEND.
+pub spec fn is_inert(text: [u8]) -> Bool {
+  every byte in text {
+    byte != '\r' and byte != '\n' and byte != 0x00 and byte != 0x01
+  }
+}

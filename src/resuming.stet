@@ -2,7 +2,7 @@
 part of splitting
 
 // A message, ready to be split from any place in it, and the label that each part will follow.
-pub type Script { text: Text, pub readonly label: Text }
+pub type Script { text: Text, pub readonly label: Label }
   claim every byte in @text.bytes { byte != '\r' and byte != 0x00 and byte != 0x01 }
 
 // How far a reader has come in a script, and the formatting that's in effect there.
@@ -10,7 +10,7 @@ pub type Place { at: Size, paragraph_end: Size, style: Style }
 
 pub Place is Equal
 
-pub fn Script.new(message: Str, label: Str = "") -> Script {
+pub fn Script.new(message: Str, take label: Label) -> Script {
   claim result.whole() == reading.meant(message)
 
   Script { text: marked(message), label }
@@ -35,8 +35,8 @@ pub fn Script.is_end(self, place: Place) -> Bool { place.at == @text.size }
 pub fn Script.next_part(self, edit place: Place, room: Int) -> Text? {
   proved require @has(place)
   claim @has(place)
-  claim if succeeds and result is some(part) { 1 <= part.size <= room and is_inert(part) }
-  claim if succeeds and result is some(part) { reading.stay_apart(@label, part) }
+  claim if succeeds and result is some(part) { 1 <= part.size <= room and reading.is_inert(part) }
+  claim if succeeds and result is some(part) { reading.stay_apart(@label.text, part) }
   claim if room >= ample_room { succeeds }
 
   // The line goes on from just where the earlier ones left off.
@@ -79,8 +79,8 @@ pub fn Script.size_left(self, place: Place) -> Int {
 fn Script.next_visible(self, edit place: Place, room: Int) -> Text? {
   proved require @has(place)
   claim @has(place)
-  claim if succeeds and result is some(part) { 1 <= part.size <= room and is_inert(part) }
-  claim if succeeds and result is some(part) { reading.stay_apart(@label, part) }
+  claim if succeeds and result is some(part) { 1 <= part.size <= room and reading.is_inert(part) }
+  claim if succeeds and result is some(part) { reading.stay_apart(@label.text, part) }
   claim if room >= ample_room { succeeds }
 
   // Only blanks are passed over.

@@ -3,6 +3,7 @@ part resuming, proofs/resuming
 
 import unicode
 import ./formatting { Style }
+import ./labels { Label }
 import ./reading
 
 const max_char_size = 4
@@ -15,23 +16,15 @@ pub data NoRoom {}
 // A stretch of the message, and the codes that reopen the formatting that it had there.
 data Piece { opening: Text, body: Text }
 
-// Has no byte that a server or a client could take for the edge of a command. The last of these
-// marks a CTCP request, such as DCC SEND.
-pub spec fn is_inert(text: [u8]) -> Bool {
-  every byte in text {
-    byte != '\r' and byte != '\n' and byte != 0x00 and byte != 0x01
-  }
-}
-
 // Returns the text of each line, and leaves out those with nothing to see. Each will follow the
 // label, whose bytes have already come off the room.
-pub fn split(message: Str, room: Int, label: Str = "") -> List<Text> {
+pub fn split(message: Str, room: Int, label: Label) -> List<Text> {
   claim if succeeds {
-    every part in result { 1 <= part.size <= room and is_inert(part) }
+    every part in result { 1 <= part.size <= room and reading.is_inert(part) }
   }
 
   claim if succeeds {
-    every part in result { reading.stay_apart(label, part) }
+    every part in result { reading.stay_apart(label.text, part) }
   }
 
   claim if succeeds { reading.shows_whole(result, reading.meant(message)) }
@@ -87,7 +80,7 @@ fn marked(message: Str) -> Text {
 }
 
 fn paragraphs(message: Str) -> List<Text> {
-  claim every paragraph in result { is_inert(paragraph) }
+  claim every paragraph in result { reading.is_inert(paragraph) }
   claim result == message.bytes.flat_map(byte => reading.marked(byte)).parts('\n')
 
   var found = List<Text>()
@@ -95,7 +88,7 @@ fn paragraphs(message: Str) -> List<Text> {
   found
 }
 
-fn split_paragraph(paragraph: Str, room: Int, label: Str, edit style: Style) -> List<Piece> {
+fn split_paragraph(paragraph: Str, room: Int, label: Label, edit style: Style) -> List<Piece> {
   // Nothing is lost, repeated or reordered.
   claim if succeeds { result.flat_map(piece => piece.body.bytes) == paragraph }
 
@@ -104,7 +97,7 @@ fn split_paragraph(paragraph: Str, room: Int, label: Str, edit style: Style) -> 
     result.flat_map(piece => reading.plain(piece.body)) == reading.plain(paragraph)
       and every piece in result {
         reading.plain(piece.opening + piece.body) == reading.plain(piece.body)
-          and reading.stay_apart(label, piece.opening + piece.body)
+          and reading.stay_apart(label.text, piece.opening + piece.body)
       }
   }
 
@@ -114,8 +107,10 @@ fn split_paragraph(paragraph: Str, room: Int, label: Str, edit style: Style) -> 
     }
   }
 
-  claim if succeeds and is_inert(paragraph) {
-    every piece in result { is_inert(piece.opening) and is_inert(piece.body) }
+  claim if succeeds and reading.is_inert(paragraph) {
+    every piece in result {
+      reading.is_inert(piece.opening) and reading.is_inert(piece.body)
+    }
   }
 
   claim if room >= ample_room { succeeds }
@@ -136,25 +131,25 @@ fn split_paragraph(paragraph: Str, room: Int, label: Str, edit style: Style) -> 
 }
 
 // Takes as much as belongs on one line from the front of what's left of a paragraph.
-fn first_piece(rest: Str, room: Int, label: Str, edit style: Style) -> Piece {
+fn first_piece(rest: Str, room: Int, label: Label, edit style: Style) -> Piece {
   require not rest.is_empty()
   claim if succeeds {
     1 <= result.body.size <= rest.size
       and rest.is_boundary(result.body.size)
       and result.body == rest[..result.body.size]
       and result.opening.size + result.body.size <= room
-      and is_inert(result.opening)
+      and reading.is_inert(result.opening)
   }
 
   claim if succeeds {
     reading.plain(result.body) + reading.plain(rest[result.body.size..]) == reading.plain(rest)
       and reading.plain(result.opening + result.body) == reading.plain(result.body)
-      and reading.stay_apart(label, result.opening + result.body)
+      and reading.stay_apart(label.text, result.opening + result.body)
   }
 
   claim if room >= ample_room { succeeds }
 
-  opening = style.opening_after(label, rest)
+  opening = style.opening_after(label.text, rest)
   if opening.size >= room { fail NoRoom {} }
   size = body_size(rest, room - opening.size, room) else fail NoRoom {}
   proof reading.cut_changes_nothing(rest, size)
