@@ -147,13 +147,13 @@ pub fn encode(announcement: Announcement, bot: Bot, rules: Rules) -> List<Line> 
     }
   }
 
-  Announcement { to, text, kind, label: given_label } = announcement
+  Announcement { to, text, kind, label } = announcement
   check_recipients(to)
-  label = Label.of(given_label) else fail Refusal.bad_label
+  script = Script.new(text, Label.of(label) else fail Refusal.bad_label)
 
   budget = line_budget(bot, rules) else fail Refusal.no_room(to)
   limit = rules.target_limit(kind.command)
-  shared_room = room_left(budget, kind, [], label)
+  shared_room = room_left(budget, kind, [], script.label)
   prove if is_sendable(announcement, budget) {
     every name in to { name.size + splitting.ample_room <= shared_room }
   }
@@ -181,7 +181,7 @@ pub fn encode(announcement: Announcement, bot: Bot, rules: Rules) -> List<Line> 
     }
 
     spec before = lines
-    added = lines_to(group, kind, label, text, budget)
+    added = lines_to(group, kind, script, budget)
     prove every name in to {
       is_served(groups[..at + 1], before + added, mapping, mapping.key(name), text)
     } by {
@@ -228,7 +228,7 @@ fn room_left(budget: Size, kind: Kind, group: [Text], label: Label) -> Int {
   budget - frame(kind, group, "", "").size - label.text.size
 }
 
-fn lines_to(group: [Text], kind: Kind, label: Label, text: Str, budget: Size) -> List<Line> {
+fn lines_to(group: [Text], kind: Kind, script: Script, budget: Size) -> List<Line> {
   proved require not group.is_empty() and every name in group { is_one_parameter(name) }
   claim if succeeds {
     every line in result { line.wire().size <= budget }
@@ -236,25 +236,23 @@ fn lines_to(group: [Text], kind: Kind, label: Label, text: Str, budget: Size) ->
 
   claim if succeeds {
     every line in result {
-      line.to == group and line.kind == kind and line.label == label
+      line.to == group and line.kind == kind and line.label == script.label
     }
   }
 
   claim if succeeds { not result.is_empty() }
-  claim if room_left(budget, kind, group, label) >= splitting.ample_room
-      and not reading.is_blank(reading.meant(text)) {
+  claim if room_left(budget, kind, group, script.label) >= splitting.ample_room
+      and not reading.is_blank(script.whole()) {
     succeeds
   }
 
   claim if succeeds {
-    reading.shows_whole(result.map(line => line.text.bytes), reading.meant(text))
+    reading.shows_whole(result.map(line => line.text.bytes), script.whole())
   }
 
-  room = room_left(budget, kind, group, label)
-  parts = splitting.split(text, room, label) catch splitting.NoRoom {} {
-    fail Refusal.no_room(copy group)
-  }
+  room = room_left(budget, kind, group, script.label)
+  parts = script.split(room) catch splitting.NoRoom {} { fail Refusal.no_room(copy group) }
 
   if parts.is_empty() { fail Refusal.no_text }
-  parts.map(part => Line { kind, to: copy group, label, text: part })
+  parts.map(part => Line { kind, to: copy group, label: script.label, text: part })
 }

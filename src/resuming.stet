@@ -11,7 +11,7 @@ pub type Place { at: Size, paragraph_end: Size, style: Style }
 pub Place is Equal
 
 pub fn Script.new(message: Str, take label: Label) -> Script {
-  claim result.whole() == reading.meant(message)
+  claim result.whole() == reading.meant(message) and result.label == label
 
   Script { text: marked(message), label }
 }
@@ -31,7 +31,38 @@ pub fn Script.start(self) -> Place {
 
 pub fn Script.is_end(self, place: Place) -> Bool { place.at == @text.size }
 
-// Returns the text of the next line, and moves past it. After the last, the place is the end.
+// Returns the text of each line, if all have the same room.
+pub fn Script.split(self, room: Int) -> List<Text> {
+  claim if succeeds {
+    every part in result { 1 <= part.size <= room and reading.is_inert(part) }
+  }
+
+  claim if succeeds {
+    every part in result { reading.stay_apart(@label.text, part) }
+  }
+
+  claim if succeeds { reading.shows_whole(result, @whole()) }
+  claim if room >= ample_room { succeeds }
+
+  var parts = List<Text>(), place = @start()
+  while not @is_end(place) {
+    invariant @has(place) and @is_shown_up_to(parts, place)
+
+    spec before = @unread(place)
+    if @next_visible(edit place, room) is some(part) {
+      proof leaving_a_line(parts, @whole(), before, part, @unread(place))
+      parts.push(part)
+    } else {
+      proof leaving_blanks(parts, @whole(), before, @unread(place))
+    }
+  }
+
+  proof the_end_leaves_nothing(self, parts, place)
+  parts
+}
+
+// Returns the text of the next line, and moves past it. After the last, the place is the end, which
+// takes splitting the line after this one too. `split` has no need to look ahead.
 pub fn Script.next_part(self, edit place: Place, room: Int) -> Text? {
   proved require @has(place)
   claim @has(place)
@@ -76,6 +107,7 @@ pub fn Script.size_left(self, place: Place) -> Int {
   place.style.opening(rest).size + rest.size
 }
 
+// Returns the next line that has something to see, and moves past it.
 fn Script.next_visible(self, edit place: Place, room: Int) -> Text? {
   proved require @has(place)
   claim @has(place)

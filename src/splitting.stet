@@ -16,50 +16,6 @@ pub data NoRoom {}
 // A stretch of the message, and the codes that reopen the formatting that it had there.
 data Piece { opening: Text, body: Text }
 
-// Returns the text of each line, and leaves out those with nothing to see. Each will follow the
-// label, whose bytes have already come off the room.
-pub fn split(message: Str, room: Int, label: Label) -> List<Text> {
-  claim if succeeds {
-    every part in result { 1 <= part.size <= room and reading.is_inert(part) }
-  }
-
-  claim if succeeds {
-    every part in result { reading.stay_apart(label.text, part) }
-  }
-
-  claim if succeeds { reading.shows_whole(result, reading.meant(message)) }
-  claim if room >= ample_room { succeeds }
-
-  var parts = List<Text>(), style = Style.plain()
-  spec var done: List<u8> = []
-  all = paragraphs(message)
-  for at, paragraph in all {
-    // `done` is the message so far, as it's meant to be read, and the parts show it.
-    invariant done == all[..at].flat_map(line => reading.plain(line) + "\n")
-
-    spec before = done
-    pieces = split_paragraph(paragraph, room, label, edit style)
-    for index, piece in pieces {
-      invariant done == before + pieces[..index].flat_map(each => reading.plain(each.body))
-      invariant reading.shows_whole(parts, done)
-
-      if piece.is_visible() {
-        proof reading.line_is_shown(parts, done, piece.opening + piece.body)
-        parts.push(piece.opening + piece.body)
-      } else {
-        // This is the only way for a piece to be left out.
-        proof reading.blanks_may_be_missing(parts, done, reading.plain(piece.body))
-      }
-
-      spec done = done + reading.plain(piece.body)
-    }
-
-    spec done = done + "\n"
-  }
-
-  parts
-}
-
 fn Piece.is_visible(self) -> Bool {
   has_content(@body) or formatting.has_visible_space(@opening + @body)
 }
@@ -77,57 +33,6 @@ fn marked(message: Str) -> Text {
 
   proof reading.marking_is_replacing(message)
   message.replace("\u{0}", "\u{fffd}").replace("\u{1}", "\u{fffd}").replace("\r", "\n")
-}
-
-fn paragraphs(message: Str) -> List<Text> {
-  claim every paragraph in result { reading.is_inert(paragraph) }
-  claim result == message.bytes.flat_map(byte => reading.marked(byte)).parts('\n')
-
-  var found = List<Text>()
-  for paragraph in marked(message).split('\n') { found.push(paragraph) }
-  found
-}
-
-fn split_paragraph(paragraph: Str, room: Int, label: Label, edit style: Style) -> List<Piece> {
-  // Nothing is lost, repeated or reordered.
-  claim if succeeds { result.flat_map(piece => piece.body.bytes) == paragraph }
-
-  // Cutting it and reopening its formatting don't change what there is to read.
-  claim if succeeds {
-    result.flat_map(piece => reading.plain(piece.body)) == reading.plain(paragraph)
-      and every piece in result {
-        reading.plain(piece.opening + piece.body) == reading.plain(piece.body)
-          and reading.stay_apart(label.text, piece.opening + piece.body)
-      }
-  }
-
-  claim if succeeds {
-    every piece in result {
-      piece.body.size >= 1 and piece.opening.size + piece.body.size <= room
-    }
-  }
-
-  claim if succeeds and reading.is_inert(paragraph) {
-    every piece in result {
-      reading.is_inert(piece.opening) and reading.is_inert(piece.body)
-    }
-  }
-
-  claim if room >= ample_room { succeeds }
-
-  var pieces = List<Piece>(), rest = paragraph
-  while not rest.is_empty() {
-    // Each piece is taken from the front of what's left.
-    invariant pieces.flat_map(piece => piece.body.bytes) + rest == paragraph
-    invariant pieces.flat_map(piece => reading.plain(piece.body)) + reading.plain(rest)
-      == reading.plain(paragraph)
-
-    piece = first_piece(rest, room, label, edit style)
-    rest = rest[piece.body.size..]
-    pieces.push(piece)
-  }
-
-  pieces
 }
 
 // Takes as much as belongs on one line from the front of what's left of a paragraph.

@@ -1,10 +1,10 @@
 import ./client { Atom }
 
-fn no_label() -> Label { Label.of("") else panic("an empty label is harmless") }
+fn script_of(message: Str) -> Script {
+  Script.new(message, Label.of("") else panic("an empty label is harmless"))
+}
 
-fn script_of(message: Str) -> Script { Script.new(message, no_label()) }
-
-fn parts_of(message: Str, room: Int) -> List<Text> { split(message, room, no_label()) }
+fn parts_of(message: Str, room: Int) -> List<Text> { script_of(message).split(room) }
 
 test "a short message is left alone" {
   expect parts_of("  hello \u{2}there ", 15) == ["  hello \u{2}there "]
@@ -124,7 +124,10 @@ test "the size that's left counts the formatting to reopen" {
   expect script.size_left(place) == "\u{3}04two\nsix".size
 }
 
-test "with steady room, a script gives what split does" (atoms: List<Atom>, room: Room) {
+test "with steady room, a line at a time gives the same as all at once" (
+  atoms: List<Atom>,
+  room: Room,
+) {
   message = client.message_of(atoms)
   script = script_of(message)
   parts = parts_of(message, room) catch NoRoom {} {
