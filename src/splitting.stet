@@ -1,29 +1,29 @@
-// Splits a message into parts that each fit on a line.
-part resuming, proofs/resuming
+// Splits a message into parts that each fit on a line, all at once or a line at a time.
+part cutting, proofs/splitting
 
 import unicode
 import ./formatting { Style }
 import ./labels { Label }
 import ./reading
 
-const max_char_size = 4
-
 // With this much room, any message can be split: an opening, then a code or a character.
 pub const ample_room = formatting.max_opening_size + formatting.max_code_size + 3
 
 pub data NoRoom {}
 
-// A stretch of the message, and the codes that reopen the formatting that it had there.
-data Piece { opening: Text, body: Text }
+// A message, ready to be split from any place in it, and the label that each part will follow.
+pub type Script { text: Text, pub readonly label: Label }
+  claim every byte in @text.bytes { byte != '\r' and byte != 0x00 and byte != 0x01 }
 
-fn Piece.is_visible(self) -> Bool {
-  has_content(@body) or formatting.has_visible_space(@opening + @body)
-}
+// How far a reader has come in a script, and the formatting that's in effect there.
+pub type Place { at: Size, paragraph_end: Size, style: Style }
 
-fn has_content(text: Str) -> Bool {
-  // Most lines start with a word, and needn't be copied to find one.
-  (text.get(0) is some(first) and first > ' ')
-    or formatting.strip(text).bytes.any(byte => byte != ' ')
+pub Place is Equal
+
+pub fn Script.new(message: Str, take label: Label) -> Script {
+  claim result.whole() == reading.meant(message) and result.label == label
+
+  Script { text: marked(message), label }
 }
 
 // Dropping a byte could join its neighbors into a formatting code, so each leaves a mark.
@@ -35,76 +35,136 @@ fn marked(message: Str) -> Text {
   message.replace("\u{0}", "\u{fffd}").replace("\u{1}", "\u{fffd}").replace("\r", "\n")
 }
 
-// Takes as much as belongs on one line from the front of what's left of a paragraph.
-fn first_piece(rest: Str, room: Int, label: Label, edit style: Style) -> Piece {
-  require not rest.is_empty()
+pub spec fn Script.has(self, place: Place) -> Bool {
+  place.at <= place.paragraph_end <= @text.size
+    and @text.is_boundary(place.at)
+    and not @text.bytes[place.at..place.paragraph_end].has('\n')
+    and (place.paragraph_end == @text.size or @text[place.paragraph_end] == '\n')
+}
+
+pub fn Script.start(self) -> Place {
+  claim @has(result) and @is_shown_up_to([], result)
+
+  @paragraph_from(0, Style.plain())
+}
+
+pub fn Script.is_end(self, place: Place) -> Bool { place.at == @text.size }
+
+// Returns the text of each line, if all have the same room.
+pub fn Script.split(self, room: Int) -> List<Text> {
   claim if succeeds {
-    1 <= result.body.size <= rest.size
-      and rest.is_boundary(result.body.size)
-      and result.body == rest[..result.body.size]
-      and result.opening.size + result.body.size <= room
-      and reading.is_inert(result.opening)
+    every part in result { 1 <= part.size <= room and reading.is_inert(part) }
   }
 
   claim if succeeds {
-    reading.plain(result.body) + reading.plain(rest[result.body.size..]) == reading.plain(rest)
-      and reading.plain(result.opening + result.body) == reading.plain(result.body)
-      and reading.stay_apart(label.text, result.opening + result.body)
+    every part in result { reading.stay_apart(@label.text, part) }
   }
 
+  claim if succeeds { reading.shows_whole(result, @whole()) }
   claim if room >= ample_room { succeeds }
 
-  opening = style.opening_after(label.text, rest)
-  if opening.size >= room { fail NoRoom {} }
-  size = body_size(rest, room - opening.size, room) else fail NoRoom {}
-  proof reading.cut_changes_nothing(rest, size)
-  body = rest[..size]
-  style.follow(body)
-  Piece { opening, body }
-}
+  var parts = List<Text>(), place = @start()
+  while not @is_end(place) {
+    invariant @has(place) and @is_shown_up_to(parts, place)
 
-// Chooses where to cut: after a word if it can, else between graphemes, else between characters.
-// The next line may have no formatting to reopen, and then has all of `full_room`.
-fn body_size(text: Str, room: Int, full_room: Int) -> Int? {
-  require not text.is_empty(), 0 < room <= full_room
-  claim if result is some(size) { 1 <= size <= room and text.is_boundary(size) }
-  claim if result is some(size) { reading.is_outside_codes(text, size) }
-  claim if room >= formatting.max_code_size + 3 { result is not none }
-
-  if text.size <= room { return text.size }
-
-  fitting = text.first_bytes(room)
-  if fitting.find_last(' ') is some(space)
-      and starts_with_short_word(text[space + 1..], full_room) {
-    return space + 1
-  }
-
-  // The search reads to the end of the grapheme, which could be the whole of a long message.
-  nearby = text.first_bytes(room + max_char_size)
-  cut_outside_code(text, unicode.grapheme_start(nearby, fitting.size))
-    else cut_outside_code(text, fitting.size)
-}
-
-// A word that's longer than a line has to be cut anyway, so it may as well fill this one.
-fn starts_with_short_word(text: Str, room: Int) -> Bool {
-  require room > 0
-
-  text.size <= room or text.bytes[..=room].has(' ')
-}
-
-// Moves a cut that's inside a formatting code to just before it. Returns none if that leaves
-// nothing before the cut.
-fn cut_outside_code(text: Str, cut: Int) -> Int? {
-  require text.is_boundary(cut)
-  claim if result is some(size) { 1 <= size <= cut and text.is_boundary(size) }
-  claim if result is some(size) { reading.is_outside_codes(text, size) }
-  claim if cut >= formatting.max_code_size { result is not none }
-
-  for start in max(cut - formatting.max_code_size, 0)..cut {
-    if formatting.code_at(text, start) is some(code) and start + code.size > cut {
-      return if start > 0 { start } else { none }
+    spec before = @unread(place)
+    if @next_visible(edit place, room) is some(part) {
+      proof leaving_a_line(parts, @whole(), before, part, @unread(place))
+      parts.push(part)
+    } else {
+      proof leaving_blanks(parts, @whole(), before, @unread(place))
     }
   }
 
-  if cut > 0 { cut } else { none }
+  proof the_end_leaves_nothing(self, parts, place)
+  parts
+}
+
+// Returns the text of the next line, and moves past it. After the last, the place is the end, which
+// takes splitting the line after this one too. `split` has no need to look ahead.
+pub fn Script.next_part(self, edit place: Place, room: Int) -> Text? {
+  proved require @has(place)
+  claim @has(place)
+  claim if succeeds and result is some(part) { 1 <= part.size <= room and reading.is_inert(part) }
+  claim if succeeds and result is some(part) { reading.stay_apart(@label.text, part) }
+  claim if room >= ample_room { succeeds }
+
+  // The line goes on from just where the earlier ones left off.
+  claim if succeeds and result is some(part) { @goes_on(old place, part, place) }
+
+  part = try @next_visible(edit place, room)
+  var ahead = place
+  if @next_visible(edit ahead, max(room, ample_room)) is none { place = ahead }
+  part
+}
+
+// True if there's anything to see.
+pub fn Script.has_text(self) -> Bool {
+  var place = @start()
+  first = @next_visible(edit place, ample_room) catch NoRoom {} { panic("the room is ample") }
+  first is not none
+}
+
+// True if all that's left can be split for this room.
+pub fn Script.fits(self, from: Place, room: Int) -> Bool {
+  proved require @has(from)
+  claim if room >= ample_room { result }
+
+  var place = from
+  while room < ample_room and not @is_end(place) {
+    _ = @next_visible(edit place, room) catch NoRoom {} { return false }
+  }
+
+  true
+}
+
+// The size of what's left as a message of its own, with its formatting reopened.
+pub fn Script.size_left(self, place: Place) -> Int {
+  proved require @has(place)
+
+  rest = @text[place.at..]
+  place.style.opening(rest).size + rest.size
+}
+
+// Returns the next line that has something to see, and moves past it.
+fn Script.next_visible(self, edit place: Place, room: Int) -> Text? {
+  proved require @has(place)
+  claim @has(place)
+  claim if succeeds and result is some(part) { 1 <= part.size <= room and reading.is_inert(part) }
+  claim if succeeds and result is some(part) { reading.stay_apart(@label.text, part) }
+  claim if room >= ample_room { succeeds }
+
+  // Only blanks are passed over.
+  claim if succeeds {
+    match result {
+      some(part) => skips_blanks(@unread(old place), reading.plain(part) + @unread(place))
+      none => skips_blanks(@unread(old place), @unread(place))
+    }
+  }
+
+  spec first = @unread(place)
+  while not @is_end(place) {
+    invariant @has(place) and skips_blanks(first, @unread(place))
+
+    spec before = @unread(place)
+    if place.at == place.paragraph_end {
+      place = @paragraph_from(place.at + "\n".size, place.style)
+      continue
+    }
+
+    piece = first_piece(@text[place.at..place.paragraph_end], room, @label, edit place.style)
+    place.at += piece.body.size
+    prove before == reading.plain(piece.body) + @unread(place)
+    if piece.is_visible() { return piece.opening + piece.body }
+    proof skipping_more(first, reading.plain(piece.body), @unread(place))
+  }
+
+  none
+}
+
+fn Script.paragraph_from(self, at: Size, style: Style) -> Place {
+  require @text.is_boundary(at)
+  claim @has(result) and @unread(result) == as_read(@text.bytes[at..])
+
+  Place { at, paragraph_end: at + @text.bytes[at..].find_or_end('\n'), style }
 }
