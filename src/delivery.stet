@@ -2,9 +2,7 @@
 part of encoding
 
 pub type Delivery {
-  kind: Kind,
-  script: Script,
-  text_size: Size,
+  draft: Draft,
   start: Place,
   to: List<Text>,
   places: Map<Text, Place> = Map(),  // Where each recipient's last line ended, if it's had one.
@@ -15,40 +13,36 @@ pub type Delivery {
   sent: ProofOnly<List<Line>> = proof_only([]),
 }
   claim @served <= @to.size and every name in @to { is_one_parameter(name) }
-  claim @script.has(@start) and every _, place in @places { @script.has(place) }
+  claim @draft.script.has(@start) and every _, place in @places { @draft.script.has(place) }
   claim if @checked_mapping is some(mapping) { are_distinct(@to, mapping) }
 
   // Everyone has been sent the text up to their place, once and in order.
   claim every name: Text {
-    @script.is_shown_up_to(texts_to(@sent, name), @places.get(name) else @start)
+    @draft.script.is_shown_up_to(texts_to(@sent, name), @places.get(name) else @start)
   }
 
-  claim every name in @to[..@served] { @script.is_end(@places.get(name) else @start) }
+  claim every name in @to[..@served] { @draft.script.is_end(@places.get(name) else @start) }
 
 // Refuses what couldn't be sent to any server.
 pub fn Delivery.new(announcement: Announcement) -> Delivery {
   claim if succeeds {
-    result.script.whole() == reading.meant(announcement.text)
-      and result.script.label.is_for(announcement.label)
+    result.draft.script.whole() == reading.meant(announcement.text)
+      and result.draft.script.label.is_for(announcement.label)
       and result.to == announcement.to
-      and result.kind == announcement.kind
+      and result.draft.kind == announcement.kind
       and result.sent.is_empty()
   }
 
-  Announcement { to, text, kind, label } = announcement
-  check_recipients(to)
-  script = Script.new(text, Label.of(label) else fail Refusal.bad_label)
-  if not script.has_text() { fail Refusal.no_text }
-  Delivery { kind, start: script.start(), script, text_size: text.size, to }
+  draft = Draft.new(announcement)
+  if not draft.script.has_text() { fail Refusal.no_text }
+  Delivery { start: draft.script.start(), draft, to: announcement.to }
 }
 
 pub fn Delivery.is_finished(self) -> Bool { @served >= @to.size }
 
 // It's the same message, and the only names that have gone are other spellings of those that stay.
 spec fn Delivery.carries_on(self, earlier: Delivery, mapping: CaseMapping) -> Bool {
-  @script.whole() == earlier.script.whole()
-    and @script.label == earlier.script.label
-    and @kind == earlier.kind
+  identical(@draft, earlier.draft)
     and (every name in @to { earlier.to.has(name) })
     and every name in earlier.to {
       any other in @to { mapping.key(other) == mapping.key(name) }
@@ -75,7 +69,7 @@ pub fn Delivery.adapt(edit self, bot: Bot, rules: Rules) {
 
   // A group of several always leaves ample room, so it's enough to try each name alone.
   for name in @to[@served..] {
-    if not @script.fits(@place_of(name), room_left(budget, @kind, [name], @script.label)) {
+    if not @draft.script.fits(@place_of(name), @draft.room([name], budget)) {
       fail Refusal.no_room([name])
     }
   }
@@ -96,8 +90,8 @@ pub fn Delivery.next_line(edit self, bot: Bot, rules: Rules) -> Line? {
   claim @carries_on(old self, rules.name_rule())
   claim if succeeds and result is some(line) {
     @sent == old @sent + [line]
-      and line.kind == @kind
-      and line.label == @script.label
+      and line.kind == @draft.kind
+      and line.label == @draft.script.label
       and (every name in line.to { @to.has(name) })
       and are_distinct(line.to, rules.name_rule())
   } else {
@@ -106,13 +100,17 @@ pub fn Delivery.next_line(edit self, bot: Bot, rules: Rules) -> Line? {
 
   // It only ends once each recipient has been sent the whole message.
   claim if succeeds and result is none {
-    every name in @to { reading.shows_whole(texts_to(@sent, name), @script.whole()) }
+    every name in @to {
+      reading.shows_whole(texts_to(@sent, name), @draft.script.whole())
+    }
   }
 
   @adapt(bot, rules)
   if @is_finished() {
-    prove every name in @to { reading.shows_whole(texts_to(@sent, name), @script.whole()) } by {
-      splitting.the_end_leaves_nothing(@script, texts_to(@sent, name), @place_of(name))
+    prove every name in @to {
+      reading.shows_whole(texts_to(@sent, name), @draft.script.whole())
+    } by {
+      splitting.the_end_leaves_nothing(@draft.script, texts_to(@sent, name), @place_of(name))
     }
 
     return none
@@ -120,7 +118,7 @@ pub fn Delivery.next_line(edit self, bot: Bot, rules: Rules) -> Line? {
 
   budget = line_budget(bot, rules) else panic("adapt found room")
   place = @place_of(@to[@served])
-  group = @next_group(place, budget, rules.target_limit(@kind.command))
+  group = @next_group(place, budget, rules.target_limit(@draft.kind.command))
   (line, reached) = @line_to(group, place, budget)
   @record(line, reached)
   @pass_served()
@@ -129,43 +127,44 @@ pub fn Delivery.next_line(edit self, bot: Bot, rules: Rules) -> Line? {
 
 // Returns the line that goes on from this place, and where it ends.
 fn Delivery.line_to(self, group: [Text], place: Place, budget: Size) -> (Line, Place) {
-  proved require not group.is_empty() and @script.has(place)
+  proved require not group.is_empty() and @draft.script.has(place)
   proved require every name in group { is_one_parameter(name) and @place_of(name) == place }
   claim if succeeds {
     (line, reached) = result
-    line.to == group and line.kind == @kind and line.wire().size <= budget and @script.has(reached)
+    line.to == group
+      and line.kind == @draft.kind
+      and line.wire().size <= budget
+      and @draft.script.has(reached)
   }
 
-  claim if succeeds { result.0.label == @script.label }
+  claim if succeeds { result.0.label == @draft.script.label }
   claim if succeeds {
     (line, reached) = result
     every name in group {
-      @script.is_shown_up_to(texts_to(@sent, name) + [line.text.bytes], reached)
+      @draft.script.is_shown_up_to(texts_to(@sent, name) + [line.text.bytes], reached)
     }
   }
 
   var reached = place
-  part = @script.next_part(
-    edit reached,
-    room_left(budget, @kind, group, @script.label),
-  ) catch splitting.NoRoom {} {
+  room = @draft.room(group, budget)
+  part = @draft.script.next_part(edit reached, room) catch splitting.NoRoom {} {
     fail Refusal.no_room(copy group)
   }
 
   text = part else panic("only the end has no text after it")
   prove every name in group {
-    @script.is_shown_up_to(texts_to(@sent, name) + [text.bytes], reached)
+    @draft.script.is_shown_up_to(texts_to(@sent, name) + [text.bytes], reached)
   } by {
-    splitting.going_on(@script, texts_to(@sent, name), place, text, reached)
+    splitting.going_on(@draft.script, texts_to(@sent, name), place, text, reached)
   }
 
-  (Line { kind: @kind, to: copy group, label: @script.label, text }, reached)
+  (@draft.line(group, text), reached)
 }
 
 fn Delivery.record(edit self, line: Line, reached: Place) {
-  proved require @script.has(reached)
+  proved require @draft.script.has(reached)
   proved require every name in line.to {
-    @script.is_shown_up_to(texts_to(@sent, name) + [line.text.bytes], reached)
+    @draft.script.is_shown_up_to(texts_to(@sent, name) + [line.text.bytes], reached)
   }
 
   proved require every name in @to[..@served] { not line.to.has(name) }
@@ -183,28 +182,19 @@ fn Delivery.record(edit self, line: Line, reached: Place) {
   @sent = proof_only(@sent + [line])
 }
 
-// Groups recipients as `encode` would for what's left, but only those that are at this place.
+// Recipients can only share a line if they've reached the same place.
 fn Delivery.next_group(self, place: Place, budget: Size, limit: TargetLimit) -> List<Text> {
   proved require @served < @to.size and place == @place_of(@to[@served])
   claim 1 <= result.size <= @to.size - @served and result == @to[@served..@served + result.size]
   claim limit.allows(result.size) and every name in result { @place_of(name) == place }
 
-  // The marks for NUL and the CTCP byte make the script longer than the text that `encode`
-  // measures.
-  text_size = min(@text_size, @script.size_left(place))
-  shared_room = room_left(budget, @kind, [], @script.label)
   waiting = @to[@served..]
-  most = recipients.first_group_count(
-    waiting,
-    limit,
-    shared_room - room_kept_for_text(text_size, shared_room),
-  )
-
+  most = recipients.first_group_count(waiting, limit, @draft.room_for_names(place, budget))
   copy waiting[..waiting[..most].find_where(name => @place_of(name) != place) else most]
 }
 
 fn Delivery.place_of(self, name: Str) -> Place { @places.get(name) else @start }
 
 fn Delivery.pass_served(edit self) {
-  while @served < @to.size and @script.is_end(@place_of(@to[@served])) { @served += 1 }
+  while @served < @to.size and @draft.script.is_end(@place_of(@to[@served])) { @served += 1 }
 }

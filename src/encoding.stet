@@ -1,5 +1,5 @@
 // Turns an announcement into the lines that the bot sends.
-part delivery, proofs/delivery, proofs/encoding
+part draft, delivery, proofs/delivery, proofs/encoding
 
 import json { Json }
 import ./labels { Label }
@@ -81,6 +81,8 @@ spec fn relayed(lines: [Line], mapping: CaseMapping, key: [u8]) -> [[u8]] {
 // It has recipients and something to read, each name could be a nick or a channel, the label is
 // harmless, and a line to any one of them would have 40 bytes left for text.
 spec fn is_sendable(announcement: Announcement, line_size: Int) -> Bool {
+  claim if result { line_size > 0 }
+
   framing = match announcement.kind {
     :privmsg => "PRIVMSG  :\r\n".size
     :notice => "NOTICE  :\r\n".size
@@ -99,7 +101,9 @@ spec fn is_sendable(announcement: Announcement, line_size: Int) -> Bool {
     }
 }
 
-// Returns all of the announcement's lines, or refuses it whole.
+// Returns all of the announcement's lines, or refuses it whole. A Delivery would make the same
+// lines if nothing changed, but it takes up to twice as long, since it looks ahead and regroups at
+// each one.
 pub fn encode(announcement: Announcement, bot: Bot, rules: Rules) -> List<Line> {
   claim if is_sendable(announcement, rules.line_limit - session.prefix_size(bot, rules)) {
     succeeds
@@ -147,22 +151,20 @@ pub fn encode(announcement: Announcement, bot: Bot, rules: Rules) -> List<Line> 
     }
   }
 
-  Announcement { to, text, kind, label } = announcement
-  check_recipients(to)
-  script = Script.new(text, Label.of(label) else fail Refusal.bad_label)
-
+  Announcement { to, text, kind, .. } = announcement
+  draft = Draft.new(announcement)
   budget = line_budget(bot, rules) else fail Refusal.no_room(to)
-  limit = rules.target_limit(kind.command)
-  shared_room = room_left(budget, kind, [], script.label)
   prove if is_sendable(announcement, budget) {
-    every name in to { name.size + splitting.ample_room <= shared_room }
+    every name in to {
+      name.size + splitting.ample_room <= draft.shared_room(budget)
+    }
   }
 
   mapping = rules.name_rule()
   groups = recipients.group(
     recipients.without_repeats(to, mapping),
-    limit,
-    shared_room - room_kept_for_text(text.size, shared_room),
+    rules.target_limit(kind.command),
+    draft.room_for_names(draft.script.start(), budget),
   )
 
   var lines = List<Line>()
@@ -177,11 +179,11 @@ pub fn encode(announcement: Announcement, bot: Bot, rules: Rules) -> List<Line> 
 
     // A name alone has ample room, and a group only grows while that's left.
     prove if is_sendable(announcement, budget) {
-      group.join(",").size + splitting.ample_room <= shared_room
+      group.join(",").size + splitting.ample_room <= draft.shared_room(budget)
     }
 
     spec before = lines
-    added = lines_to(group, kind, script, budget)
+    added = draft.lines_to(group, budget)
     prove every name in to {
       is_served(groups[..at + 1], before + added, mapping, mapping.key(name), text)
     } by {
@@ -197,38 +199,8 @@ pub fn encode(announcement: Announcement, bot: Bot, rules: Rules) -> List<Line> 
   lines
 }
 
-fn check_recipients(to: [Text]) {
-  if to.is_empty() { fail Refusal.no_recipients }
-  if to.first_where(name => not recipients.is_valid(name)) is some(name) {
-    fail Refusal.bad_recipient(name)
-  }
-}
-
-// The most that a line may take as it's sent, or none if the prefix alone is over the limit.
-fn line_budget(bot: Bot, rules: Rules) -> Size? {
-  Size.of(rules.line_limit - session.prefix_size(bot, rules))
-}
-
-// Each recipient in a group takes room from the text. Giving the text half of a line keeps the
-// total number of lines lowest, unless it needs less.
-fn room_kept_for_text(text_size: Int, shared_room: Int) -> Int {
-  max(min(text_size, shared_room / 2), splitting.ample_room)
-}
-
-fn room_left(budget: Size, kind: Kind, group: [Text], label: Label) -> Int {
-  claim result
-    == budget
-      - kind.command.word.size
-      - kind.before_text.size
-      - kind.after_text.size
-      - "  :\r\n".size
-      - group.join(",").size
-      - label.text.size
-
-  budget - frame(kind, group, "", "").size - label.text.size
-}
-
-fn lines_to(group: [Text], kind: Kind, script: Script, budget: Size) -> List<Line> {
+// Returns the lines that give this group the whole text.
+fn Draft.lines_to(self, group: [Text], budget: Size) -> List<Line> {
   proved require not group.is_empty() and every name in group { is_one_parameter(name) }
   claim if succeeds {
     every line in result { line.wire().size <= budget }
@@ -236,23 +208,24 @@ fn lines_to(group: [Text], kind: Kind, script: Script, budget: Size) -> List<Lin
 
   claim if succeeds {
     every line in result {
-      line.to == group and line.kind == kind and line.label == script.label
+      line.to == group and line.kind == @kind and line.label == @script.label
     }
   }
 
   claim if succeeds { not result.is_empty() }
-  claim if room_left(budget, kind, group, script.label) >= splitting.ample_room
-      and not reading.is_blank(script.whole()) {
+  claim if @room(group, budget) >= splitting.ample_room and not reading.is_blank(@script.whole()) {
     succeeds
   }
 
   claim if succeeds {
-    reading.shows_whole(result.map(line => line.text.bytes), script.whole())
+    reading.shows_whole(result.map(line => line.text.bytes), @script.whole())
   }
 
-  room = room_left(budget, kind, group, script.label)
-  parts = script.split(room) catch splitting.NoRoom {} { fail Refusal.no_room(copy group) }
+  parts = @script.split(@room(group, budget)) catch splitting.NoRoom {} {
+    fail Refusal.no_room(copy group)
+  }
 
+  // A Delivery refuses a blank text before it knows the room. Here a lack of room comes first.
   if parts.is_empty() { fail Refusal.no_text }
-  parts.map(part => Line { kind, to: copy group, label: script.label, text: part })
+  parts.map(part => @line(group, part))
 }

@@ -12,7 +12,11 @@ pub const ample_room = formatting.max_opening_size + formatting.max_code_size + 
 pub data NoRoom {}
 
 // A message, ready to be split from any place in it, and the label that each part will follow.
-pub type Script { text: Text, pub readonly label: Label }
+pub type Script {
+  text: Text,        // With a mark for each byte that can't be sent.
+  given_size: Size,  // Without those marks.
+  pub readonly label: Label,
+}
   claim every byte in @text.bytes { byte != '\r' and byte != 0x00 and byte != 0x01 }
 
 // How far a reader has come in a script, and the formatting that's in effect there.
@@ -23,7 +27,7 @@ pub Place is Equal
 pub fn Script.new(message: Str, take label: Label) -> Script {
   claim result.whole() == reading.meant(message) and result.label == label
 
-  Script { text: marked(message), label }
+  Script { text: marked(message), given_size: message.size, label }
 }
 
 // Dropping a byte could join its neighbors into a formatting code, so each leaves a mark.
@@ -118,12 +122,13 @@ pub fn Script.fits(self, from: Place, room: Int) -> Bool {
   true
 }
 
-// The size of what's left as a message of its own, with its formatting reopened.
+// The size of what's left as a message of its own, with its formatting reopened, but never more
+// than that of the whole message as it was given.
 pub fn Script.size_left(self, place: Place) -> Int {
   proved require @has(place)
 
   rest = @text[place.at..]
-  place.style.opening(rest).size + rest.size
+  min(place.style.opening(rest).size + rest.size, @given_size)
 }
 
 // Returns the next line that has something to see, and moves past it.
