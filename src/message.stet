@@ -11,6 +11,9 @@ pub type Word = Raw where not it.is_empty() and not it.has(' ')
 // Who sent a message: nick!user@host for a client, or just a name for a server.
 pub data Source { name: Raw, user: Word? = none, host: Word? = none }
 
+// The same as it was written, where a part that's malformed can be told from one that's missing.
+pub data Mask { name: [u8], user: [u8]?, host: [u8]? }
+
 pub data Message {
   tags: Map<Text, Text> = Map(),
   source: Source? = none,
@@ -20,11 +23,19 @@ pub data Message {
 
 pub data NotAMessage {}
 
-pub fn Source.parse(mask: [u8]) -> Source {
-  (before_host, host) = mask.cut('@')
+// Reads NAME!USER@HOST, which may lack its user name or its host.
+pub fn Mask.parse(text: [u8]) -> Mask {
+  (before_host, host) = text.cut('@')
   (name, user) = before_host.cut('!')
-  Source { name, user: Word.of(user else ""), host: Word.of(host else "") }
+  Mask { name, user, host }
 }
+
+// Leaves out each part that's malformed.
+pub fn Mask.source(self) -> Source {
+  Source { name: @name, user: Word.of(@user else ""), host: Word.of(@host else "") }
+}
+
+pub fn Source.parse(mask: [u8]) -> Source { Mask.parse(mask).source() }
 
 // Takes a line without its ending.
 pub fn parse(line: [u8]) -> Message {

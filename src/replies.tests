@@ -41,3 +41,9 @@ test "a part that's empty or has a space is left out" {
 test "a WHOWAS reply is about the past, so it isn't read" {
   expect read("314 me ann u h * :Ann") is none
 }
+
+test "a host change tells a malformed part from one that it doesn't give" {
+  expect parse_host_change("me", "cloak") == Mask { name: "me", user: none, host: "cloak" }
+  expect parse_host_change("me", "@cloak") == Mask { name: "me", user: "", host: "cloak" }
+  expect own_address(message.parse(":s 396 me @cloak")) == Source { name: "me", host: "cloak" }
+}

@@ -308,9 +308,9 @@ fn Session.learn_identity(edit self, line: Message) {
       if Word.of(nick) is some(name) and edit @bot is some(bot) { bot.name = name }
     }
     ("CHGHOST", [user, host, ..]) if is_from_bot => @set_address(user, host)
-    ("396", [_, address, ..]) => match address.cut('@') {
-      (user, some(host)) => @set_address(user, host)
-      (host, none) => @set_address(none, host)
+    ("396", [nick, shown, ..]) => {
+      changed = replies.parse_host_change(nick, shown)
+      @set_address(changed.user, changed.host)
     }
     // User mode x hides or shows the host, and not every server says what the new one is.
     ("MODE", [target, modes, ..]) if @is_bot(target) and modes.has('x') => {
