@@ -31,7 +31,7 @@ pub fn Mask.parse(text: [u8]) -> Mask {
 }
 
 // Leaves out each part that's malformed.
-pub fn Mask.source(self) -> Source {
+pub inline fn Mask.source(self) -> Source {
   Source { name: @name, user: Word.of(@user else ""), host: Word.of(@host else "") }
 }
 

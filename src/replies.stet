@@ -1,15 +1,16 @@
 // Reads the addresses in a server's replies to WHOIS, WHO, a login, USERHOST and a host change.
 import ./message { Mask, Message, Source }
 
-// Returns everyone whose address the line gives, or none if it isn't a 311, 352, 900 or 302.
+pub fn is_reply(line: Message) -> Bool { line.command is "311" | "352" | "900" | "302" }
+
+// Returns everyone whose address the line gives, or none if it isn't one of those replies.
 pub fn addresses(line: Message) -> List<Source>? {
   match (line.command[..], line.params[..]) {
     ("311", [_, nick, user, host, ..]) => [address(nick, user, host)]
     ("352", [_, _, user, host, _, nick, ..]) => [address(nick, user, host)]
     ("900", [_, mask, ..]) => if parse_login(mask) is some(found) { [found] } else { [] }
     ("302", [_, entries, ..]) => entries.split(' ').filter_map(entry => parse_userhost(entry))
-    ("311" | "352" | "900" | "302", _) => []
-    else => none
+    else => if is_reply(line) { [] } else { none }
   }
 }
 

@@ -35,7 +35,9 @@ pub fn Session.is_bot(self, nick: [u8]) -> Bool {
   @bot is some(bot) and @rules.name_rule().is_same(bot.name, nick)
 }
 
-pub fn Session.is_history(self, line: Message) -> Bool { @replayed_from(line) is not none }
+pub fn Session.is_history(self, line: Message) -> Bool {
+  line.tags.get("batch") is some(id) and @history_batches.has(id)
+}
 
 // The channel or nick whose history has this line, or none if the line is live.
 pub fn Session.replayed_from(self, line: Message) -> Raw? {
@@ -190,15 +192,34 @@ pub fn Session.learn(edit self, line: Message) -> List<Text> {
       }
     }
 
-  @follow_stage(line)
-  @hold_early_address(line)
-  match line.command {
-    "BATCH" => @track_batch(line)
-    _ if @is_history(line) => {}
-    "001" => @start_connection(line.params)
-    "005" => return @learn_rules(line.params)
-    _ if replies.addresses(line) is some(addresses) => @learn_from_reply(addresses)
-    else => @learn_identity(line)
+  // This is asked first, since a BATCH line may close the batch that it's in.
+  is_history = @is_history(line)
+  if line.command == "BATCH" { @track_batch(line) }
+  if is_history { return [] }
+
+  // A line's prefix is from before any change that the line reports.
+  is_own = @is_own(line)
+  if is_own { @learn_from_own_prefix(line) }
+
+  match (line.command[..], line.params[..]) {
+    ("001", params) => @start_connection(params)
+    ("005", params) => return @learn_rules(params)
+    ("376" | "422", _) if @stage is :greeting => @stage = :ready
+    ("ERROR", _) => @end_connection()
+    ("NICK", [nick, ..]) if is_own => @set_nick(nick)
+    ("CHGHOST", [user, host, ..]) if is_own => @set_address(user, host)
+    // User mode x hides or shows the host, and not every server says what the new one is.
+    ("MODE", [target, modes, ..]) if @is_bot(target) and modes.has('x') => @forget_host()
+    ("396", [nick, shown, ..]) => {
+      @hold_early_address(line)
+      changed = replies.parse_host_change(nick, shown)
+      @set_address(changed.user, changed.host)
+    }
+    _ if replies.addresses(line) is some(addresses) => {
+      if line.command == "900" { @hold_early_address(line) }
+      @learn_from_reply(addresses)
+    }
+    else => {}
   }
 
   []
@@ -217,40 +238,58 @@ fn Session.known_prefix(self) -> (Source, Int)? {
   (Source { name: bot.name, user: bot.user.known, host: bot.host.known }, prefix_size(bot, @rules))
 }
 
-fn Session.follow_stage(edit self, line: Message) {
-  match line.command {
-    "376" | "422" if @stage is :greeting and not @is_history(line) => @stage = :ready
-    "ERROR" if not @is_history(line) => (@stage, @early_addresses) = (:closed, [])
-    else => {}
+fn Session.track_batch(edit self, line: Message) {
+  marked_id = charset.to_text(line.params.first() else return)
+  if marked_id.strip_prefix("-") is some(id) { _ = @history_batches.swap_remove(id) }
+
+  id = marked_id.strip_prefix("+") else return
+  if line.params.get(1) is some(kind) and history_batch_types.has(charset.to_text(kind)) {
+    @history_batches[id] = line.params.get(2) else "*"
+  } else if @replayed_from(line) is some(target) {
+    @history_batches[id] = target
   }
+}
+
+// A welcome, a list of rules or a reply comes from the server, whatever its prefix says.
+fn Session.is_own(self, line: Message) -> Bool {
+  line.command is not "001" | "005"
+    and not replies.is_reply(line)
+    and line.source is some(source)
+    and @is_bot(source.name)
+}
+
+fn Session.learn_from_own_prefix(edit self, line: Message) {
+  source = line.source else return
+
+  // A message may be history that has no batch, and so may the BATCH lines around a multiline one.
+  may_be_old = line.command is "PRIVMSG" | "NOTICE" | "TAGMSG" | "BATCH"
+  if may_be_old { @doubt_address(source) } else { @set_address(source.user, source.host) }
+}
+
+// A log may span several connections. Only the early addresses carry over from before a welcome,
+// and one with no usable nick leaves them for the next.
+fn Session.start_connection(edit self, params: [Raw]) {
+  self = Session { stage: :greeting, early_addresses: replace(edit @early_addresses, []) }
+  nick = Word.of(params.first() else "") else return
+  @bot = Bot { name: nick }
+  @learn_from_welcome(params)
+
+  // These are the bot's whatever nick they name, since it may have had none yet.
+  early = replace(edit @early_addresses, [])
+  for shown in early { @doubt_address(shown) }
+}
+
+// Any early addresses were for a connection that has now failed.
+fn Session.end_connection(edit self) {
+  @stage = :closed
+  @early_addresses = []
 }
 
 // A server may hide the bot's host, or log it in, while it's still registering.
 fn Session.hold_early_address(edit self, line: Message) {
   claim identical(self, Session { ..old self, early_addresses: @early_addresses })
 
-  if @awaits_welcome() and not @is_history(line) and replies.own_address(line) is some(shown) {
-    @early_addresses.push(shown)
-  }
-}
-
-// A log may span several connections, and nothing carries over from one to the next.
-fn Session.start_connection(edit self, params: [Raw]) {
-  self = Session { stage: :greeting, early_addresses: replace(edit @early_addresses, []) }
-  nick = Word.of(params.first() else "") else return
-  @bot = Bot { name: nick }
-  @learn_from_welcome(params)
-  @doubt_each(replace(edit @early_addresses, []))
-}
-
-fn Session.doubt_each(edit self, addresses: [Source]) {
-  claim only_adds_doubt(old @bot, @bot)
-  claim identical(self, Session { ..old self, bot: @bot })
-  claim if @bot is some(bot) {
-    every shown in addresses { allows_for(bot, shown) }
-  }
-
-  for shown in addresses { @doubt_address(shown) }
+  if @awaits_welcome() and replies.own_address(line) is some(shown) { @early_addresses.push(shown) }
 }
 
 // Many servers end their welcome with the bot's whole prefix. Part of one may be a mail address.
@@ -273,53 +312,6 @@ fn Session.learn_rules(edit self, params: [Raw]) -> List<Text> {
   ignored
 }
 
-fn Session.track_batch(edit self, line: Message) {
-  claim only_adds_doubt(old @bot, @bot)
-
-  // The bot's own multiline message opens and closes with its prefix.
-  if line.source is some(source) and @is_bot(source.name) and not @is_history(line) {
-    @doubt_address(source)
-  }
-
-  marked_id = charset.to_text(line.params.first() else return)
-  if marked_id.strip_prefix("-") is some(id) { _ = @history_batches.swap_remove(id) }
-
-  id = marked_id.strip_prefix("+") else return
-  if line.params.get(1) is some(kind) and history_batch_types.has(charset.to_text(kind)) {
-    @history_batches[id] = line.params.get(2) else "*"
-  } else if @replayed_from(line) is some(target) {
-    @history_batches[id] = target
-  }
-}
-
-fn Session.learn_identity(edit self, line: Message) {
-  var is_from_bot = false
-  if line.source is some(source) and @is_bot(source.name) {
-    is_from_bot = true
-    if line.command is "PRIVMSG" | "NOTICE" | "TAGMSG" {
-      @doubt_address(source)
-    } else {
-      @set_address(source.user, source.host)
-    }
-  }
-
-  match (line.command[..], line.params[..]) {
-    ("NICK", [nick, ..]) if is_from_bot => {
-      if Word.of(nick) is some(name) and edit @bot is some(bot) { bot.name = name }
-    }
-    ("CHGHOST", [user, host, ..]) if is_from_bot => @set_address(user, host)
-    ("396", [nick, shown, ..]) => {
-      changed = replies.parse_host_change(nick, shown)
-      @set_address(changed.user, changed.host)
-    }
-    // User mode x hides or shows the host, and not every server says what the new one is.
-    ("MODE", [target, modes, ..]) if @is_bot(target) and modes.has('x') => {
-      if edit @bot is some(bot) { bot.host.forget() }
-    }
-    else => {}
-  }
-}
-
 fn Session.learn_from_reply(edit self, addresses: [Source]) {
   claim only_adds_doubt(old @bot, @bot)
   claim @bot == old @bot or any shown in addresses { (old self).is_bot(shown.name) }
@@ -334,6 +326,14 @@ fn Session.learn_from_reply(edit self, addresses: [Source]) {
   }
 }
 
+fn Session.set_nick(edit self, nick: [u8]) {
+  if Word.of(nick) is some(name) and edit @bot is some(bot) { bot.name = name }
+}
+
+fn Session.forget_host(edit self) {
+  if edit @bot is some(bot) { bot.host.forget() }
+}
+
 // A part that's none stays as it was, and one that's malformed becomes unknown.
 fn Session.set_address(edit self, user: [u8]?, host: [u8]?) {
   edit bot = @bot else return
@@ -341,8 +341,8 @@ fn Session.set_address(edit self, user: [u8]?, host: [u8]?) {
   if host is some(given) { bot.host.believe(given) }
 }
 
-// A message from the bot may be history that has no batch, and a reply may show it its hidden host.
-// So if the address that's shown isn't the known one, either of the two could be wrong.
+// Takes in an address that may be old, or hidden from everyone but the bot. If it isn't the known
+// one, either of the two could be wrong.
 fn Session.doubt_address(edit self, shown: Source) {
   edit bot = @bot else return
   if shown.user is some(user) { bot.user.compare_with(user) }
