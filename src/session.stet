@@ -1,4 +1,6 @@
 // What a session's incoming lines reveal about the bot and its server.
+part session_claims
+
 import ./address { Part }
 import ./charset
 import ./message { Message, Raw, Source, Word }
@@ -44,154 +46,9 @@ pub fn Session.replayed_from(self, line: Message) -> Raw? {
   @history_batches.get(try line.tags.get("batch"))
 }
 
-// The prefix that the server really puts on the bot's lines.
-data Prefix { nick: Raw, user: Raw, host: Raw }
-
-// The nick is right, and so is each other part that's known.
-spec fn is_true_of(bot: Bot?, real: Prefix) -> Bool {
-  bot is some(Bot { name, user, host })
-    and name == real.nick
-    and (user.known else real.user) == real.user
-    and (host.known else real.host) == real.host
-}
-
-// An honest server could send this line, after its welcome, as the bot's prefix goes from `was` to
-// `now`.
-spec fn could_report(line: Message, was: Prefix, now: Prefix, mapping: CaseMapping) -> Bool {
-  is_own = line.source is some(source) and mapping.is_same(was.nick, source.name)
-
-  // A message or its BATCH line may be history that nothing marks, and then its prefix is old.
-  may_be_old = line.command is "PRIVMSG" | "NOTICE" | "TAGMSG" | "BATCH"
-  if is_own
-      and not may_be_old
-      and line.source is some(source)
-      and ((source.user else was.user) != was.user or (source.host else was.host) != was.host) {
-    return false
-  }
-
-  params = line.params
-  if line.command == "NICK" and is_own and params.size >= 1 and Word.of(params[0]) is not none {
-    now == Prefix { ..was, nick: params[0] }
-  } else if line.command == "CHGHOST" and is_own and params.size >= 2 {
-    now == Prefix { ..was, user: params[0], host: params[1] }
-  } else if line.command == "396" and params.size >= 2 {
-    now.nick == was.nick
-      and not now.user.has('@')
-      and not now.host.has('@')
-      and (params[1] == now.user + "@" + now.host
-        or (params[1] == now.host and now.user == was.user))
-  } else if line.command == "MODE"
-      and params.size >= 2
-      and mapping.is_same(was.nick, params[0])
-      and params[1].has('x') {
-    now.nick == was.nick and now.user == was.user
-  } else {
-    line.command != "001" and now == was
-  }
-}
-
-// If this were the real address, it would be known, or else unknown with room kept for it.
-spec fn allows_for(bot: Bot, shown: Source) -> Bool {
-  (shown.user is not some(user) or may_be(user, bot.user, 0))
-    and (shown.host is not some(host) or may_be(host, bot.host, 0))
-}
-
-// It's the same nick, each other part is as it was or is unknown, and no size is forgotten.
-spec fn only_adds_doubt(earlier: Bot?, later: Bot?) -> Bool {
-  (some(was), some(now)) = (earlier, later) else return later == earlier
-  now.name == was.name
-    and (now.user.known is none or now.user.known == was.user.known)
-    and (now.host.known is none or now.host.known == was.host.known)
-    and now.user.longest >= was.user.longest
-    and now.host.longest >= was.host.longest
-}
-
 // Takes in the next line, and returns any of the server's tokens that couldn't be understood.
+// What's proved of this is in session_claims.stet.
 pub fn Session.learn(edit self, line: Message) -> List<Text> {
-  // If what was known of the bot was true, it stays true, whatever other people say or do.
-  claim every was: Prefix {
-    every now: Prefix {
-      if is_true_of(old @bot, was)
-          and not (old self).is_history(line)
-          and could_report(line, was, now, (old @rules).name_rule()) {
-        is_true_of(@bot, now)
-      }
-    }
-  }
-
-  // Even if it wasn't true, there's now room for whatever a reply shows of the bot.
-  claim if not (old self).is_history(line) and replies.addresses(line) is some(addresses) {
-    every shown in addresses {
-      if (old self).is_bot(shown.name) { @bot is some(bot) and allows_for(bot, shown) }
-    }
-  }
-
-  // And for the prefix of any line of its own, unless that line goes on to give a new address.
-  claim if not (old self).is_history(line)
-      and line.source is some(source)
-      and (old self).is_bot(source.name)
-      and line.command is not "001" | "005" | "396" | "CHGHOST"
-      and replies.addresses(line) is none {
-    @bot is some(bot) and allows_for(bot, source)
-  }
-
-  // What's shown while a welcome is awaited is held, until that welcome or an ERROR.
-  claim @early_addresses
-    == if (old self).is_history(line) {
-      old @early_addresses
-    } else if line.command == "ERROR" or (line.command == "001" and @bot is not none) {
-      []
-    } else if (old self).awaits_welcome() and replies.own_address(line) is some(shown) {
-      old @early_addresses + [shown]
-    } else {
-      old @early_addresses
-    }
-
-  // And the welcome leaves room for all that was held.
-  claim if line.command == "001" and not (old self).is_history(line) and @bot is some(bot) {
-    every shown in old @early_addresses { allows_for(bot, shown) }
-  }
-
-  // A reply never makes anything known, and one about other people changes nothing.
-  claim if replies.addresses(line) is some(addresses) {
-    only_adds_doubt(old @bot, @bot)
-      and (@bot == old @bot or any shown in addresses { (old self).is_bot(shown.name) })
-  }
-
-  // A line that can only cast doubt never leaves less room for the prefix.
-  claim if line.command is "PRIVMSG" | "NOTICE" | "TAGMSG" | "BATCH"
-      or replies.addresses(line) is not none {
-    if old @bot is some(was) {
-      @bot is some(now) and prefix_size(now, @rules) >= prefix_size(was, @rules)
-    }
-  }
-
-  claim if (old self).is_history(line) { @bot == old @bot and identical(@rules, old @rules) }
-
-  // A welcome gives the nick, and brings back the default rules. Only a 005 changes them otherwise.
-  claim if line.command == "001" and line.params.size >= 1 and not (old self).is_history(line) {
-    @rules == Rules {} and match Word.of(line.params[0]) {
-      some(nick) => @bot is some(bot) and bot.name == nick
-      none => @bot is none
-    }
-  }
-
-  claim if line.command != "001" and line.command != "005" { identical(@rules, old @rules) }
-
-  // Only the end of a live greeting makes the server ready, and a live ERROR or welcome undoes
-  // that.
-  claim @stage
-    == if (old self).is_history(line) {
-      old @stage
-    } else {
-      match line.command {
-        "001" => Stage.greeting
-        "376" | "422" if old @stage is :greeting => :ready
-        "ERROR" => :closed
-        else => old @stage
-      }
-    }
-
   // This is asked first, since a BATCH line may close the batch that it's in.
   is_history = @is_history(line)
   if line.command == "BATCH" { @track_batch(line) }
@@ -227,9 +84,14 @@ pub fn Session.learn(edit self, line: Message) -> List<Text> {
 
 // True if the line would change what's known of the bot or the server's rules.
 pub fn Session.would_learn_from(self, line: Message) -> Bool {
+  later = @after(line)
+  later.known_prefix() != @known_prefix() or later.rules != @rules
+}
+
+fn Session.after(self, line: Message) -> Session {
   var later = copy self
   _ = later.learn(line)
-  later.known_prefix() != @known_prefix() or later.rules != @rules
+  later
 }
 
 // What's known of the prefix, and the room that's kept for it.
@@ -239,6 +101,8 @@ fn Session.known_prefix(self) -> (Source, Int)? {
 }
 
 fn Session.track_batch(edit self, line: Message) {
+  claim identical(self, Session { ..old self, history_batches: @history_batches })
+
   marked_id = charset.to_text(line.params.first() else return)
   if marked_id.strip_prefix("-") is some(id) { _ = @history_batches.swap_remove(id) }
 
@@ -259,6 +123,10 @@ fn Session.is_own(self, line: Message) -> Bool {
 }
 
 fn Session.learn_from_own_prefix(edit self, line: Message) {
+  claim if line.source is some(source) and old @bot is not none {
+    @bot is some(bot) and allows_for(bot, source)
+  }
+
   source = line.source else return
 
   // A message may be history that has no batch, and so may the BATCH lines around a multiline one.
@@ -269,6 +137,12 @@ fn Session.learn_from_own_prefix(edit self, line: Message) {
 // A log may span several connections. Only the early addresses carry over from before a welcome,
 // and one with no usable nick leaves them for the next.
 fn Session.start_connection(edit self, params: [Raw]) {
+  claim @stage is :greeting and @rules == Rules {} and @bot?.name == Word.of(params.first() else "")
+  claim @early_addresses == if @bot is none { old @early_addresses } else { [] }
+  claim if @bot is some(bot) {
+    every shown in old @early_addresses { allows_for(bot, shown) }
+  }
+
   self = Session { stage: :greeting, early_addresses: replace(edit @early_addresses, []) }
   nick = Word.of(params.first() else "") else return
   @bot = Bot { name: nick }
@@ -292,7 +166,8 @@ fn Session.hold_early_address(edit self, line: Message) {
   if @awaits_welcome() and replies.own_address(line) is some(shown) { @early_addresses.push(shown) }
 }
 
-// Many servers end their welcome with the bot's whole prefix. Part of one may be a mail address.
+// Many servers end their welcome with the bot's whole prefix. Anything less may be a mail address,
+// so a malformed part spoils all of it, though in a login it wouldn't.
 fn Session.learn_from_welcome(edit self, params: [Raw]) {
   [_, .., welcome] = params else return
   mask = Source.parse(welcome.words().last() else return)
@@ -313,7 +188,7 @@ fn Session.learn_rules(edit self, params: [Raw]) -> List<Text> {
 }
 
 fn Session.learn_from_reply(edit self, addresses: [Source]) {
-  claim only_adds_doubt(old @bot, @bot)
+  claim only_adds_doubt(old @bot, @bot) and identical(self, Session { ..old self, bot: @bot })
   claim @bot == old @bot or any shown in addresses { (old self).is_bot(shown.name) }
   claim every shown in addresses {
     if (old self).is_bot(shown.name) { @bot is some(bot) and allows_for(bot, shown) }
