@@ -10,13 +10,83 @@ const session_log = """
 
   """
 
+const addressed_welcome = ":s 001 bot :Welcome bot!~bot@h.example"
+const motd_end = ":s 376 bot :End of MOTD"
+const long_host = "project/example/bots/announcer"
+
 const hello = `{"to": ["#a"], "text": "hello"}`
 
-fn with_tool(scene: fn()) {
-  scenarios.run(main, autostart: false, files: [("session", session_log)], scene)
-}
+const release_news =
+  "Version 2.0 is out, with faster builds, smaller downloads, a new theme and many fixes."
 
 fn log_of(lines: [Text]) -> Text { lines.map(line => "{line}\r\n").join("") }
+
+// An announcement's line of JSON.
+fn entry(take to: List<Text>, text: Str, label: Str = "") -> Text {
+  json.encode(Announcement { to, text, label })
+}
+
+// Plays the scene on a machine whose file `session` has this log.
+fn with_session(log: Str, scene: fn()) {
+  scenarios.run(main, autostart: false, files: [("session", log)], scene)
+}
+
+fn with_tool(scene: fn()) { with_session(session_log, scene) }
+
+// Gives `check` what encode and live make of one queue, under the limits in these tokens. It tries
+// live with and without a pace, and with the queue before and after the greeting.
+fn with_both_results(queue: [u8], tokens: Str, check: fn(CommandResult, CommandResult)) {
+  greeting = log_of([addressed_welcome, ":s 005 bot {tokens} :are supported", motd_end])
+  (before, after) = if each(true, false) { (greeting[..], "") } else { ("", greeting[..]) }
+  pace = each("", "--interval 0")
+
+  // Blank lines stand in for the greeting, so that each entry has one line number in both.
+  blanks = "\n".repeat(before.count("\n"))
+  with_session(
+    greeting,
+    () => check(
+      run_command("encode session", input: concat([blanks, queue])),
+      run_command("live {pace}", input: concat([before, queue, after])),
+    ),
+  )
+}
+
+// Expects what status prints for a session that leaves the nick and the rules as they were.
+fn expect_status(lines: [Text], user: Str, host: Str, prefix: Int) {
+  expected = "nick: bot\nuser: {user}\nhost: {host}\nprefix: {prefix} bytes\n"
+    + "line limit: 512 bytes\ncase mapping: rfc1459\nPRIVMSG recipients: 1\nNOTICE recipients: 1\n"
+
+  with_tool(() => {
+    expect run_command("status -", input: log_of(lines)) == CommandResult { stdout: expected }
+  })
+}
+
+fn expect_encode(session: Str, queue: [Text], output: [Text]) {
+  with_session(session, () => {
+    expect run_command("encode session", input: log_of(queue))
+      == CommandResult { stdout: log_of(output) }
+  })
+}
+
+fn expect_live(options: Str, input: [Text], output: [Text], reports: [Text] = []) {
+  with_tool(() => {
+    expect run_command("live {options}", input: log_of(input)) == CommandResult {
+      exit_code: if reports.is_empty() { 0 } else { 1 },
+      stdout: log_of(output),
+      stderr: reports.map(report => "linebudget: -:{report}\n").join(""),
+    }
+  })
+}
+
+// Expects these lines, and these reasons for refusals, from both encode and live.
+fn expect_both(tokens: Str, queue: [Text], output: [Text], reasons: [Text] = []) {
+  with_both_results(log_of(queue), tokens, (encoded, live) => {
+    expect live == encoded and encoded.stdout == log_of(output)
+    expect encoded.exit_code == if reasons.is_empty() { 0 } else { 1 }
+    expect encoded.stderr.lines().map(line => copy (line.cut_text(": not sent: ").1 else line))
+      == reasons
+  })
+}
 
 test "status shows what was learned" with scenarios {
   expected = """
@@ -49,7 +119,7 @@ test "what can't be understood in a session is reported and passed over" with sc
 
 test "a session that's cut off in the bot's new host is refused" with scenarios {
   with_tool(() => {
-    scenarios.write_file("cut", ":s 001 bot :Welcome bot!~bot@h.example\r\n:s 396 bot proj")
+    scenarios.write_file("cut", "{addressed_welcome}\r\n:s 396 bot proj")
     expect run_command(each("encode cut", "status cut"), input: hello) == CommandResult {
       exit_code: 2,
       stderr: "linebudget: cut:2: the last line has no ending, and may be cut short\n",
@@ -58,7 +128,7 @@ test "a session that's cut off in the bot's new host is refused" with scenarios 
 }
 
 test "a cut line that's someone else's is passed over, and decode reads any" with scenarios {
-  log = ":s 001 bot :Welcome bot!~bot@h.example\r\n:ann!ann@a.example PRIVMSG #a :any ne"
+  log = "{addressed_welcome}\r\n:ann!ann@a.example PRIVMSG #a :any ne"
   with_tool(() => {
     scenarios.write_file("cut", log)
     expect run_command("encode cut", input: hello)
@@ -81,9 +151,8 @@ test "wherever a session is cut, it's refused unless the cut line changes nothin
   last: Event,
   missing: u8,
 ) with scenarios {
-  var real = Network {}, lines = List<Text>()
-  for step in [Step.live(:connect(first))] + steps + [:live(last)] { lines.append(real.run(step)) }
-
+  var real = Network {}
+  var lines = real.run_session(first, steps + [:live(last)])
   unfinished = lines.pop() else panic("a connection has several lines")
   whole = log_of(lines)
   cut = whole + unfinished.first_bytes(unfinished.size - Int(missing) % unfinished.size)
@@ -117,9 +186,8 @@ test "nick changes are followed in a log whose lines end in CR CR LF" with scena
 
 test "how a log's lines end makes no difference" (first: Connection, steps: List<Step>)
     with scenarios {
-  var real = Network {}, lines = List<Text>()
-  for step in [Step.live(:connect(first))] + steps { lines.append(real.run(step)) }
-
+  var real = Network {}
+  lines = real.run_session(first, steps)
   command = each("status -", "decode")
   other = log_of(lines).replace("\r\n", each("\n", "\r\r\n"))
   with_tool(() => {
@@ -139,16 +207,17 @@ test "a session has to exist and have a welcome" with scenarios {
 }
 
 test "encode follows the session's nick and limits" with scenarios {
-  text = "\\u0002The quick brown fox jumps over the lazy dog, then naps in the sun"
-  queue = `{"to": ["#a", "#A", "ann", "bob"], "text": "` + text + `"}`
-  expected = "PRIVMSG #a,ann :\u{2}The quick brown fox jumps over the lazy dog, then naps in \r\n"
-    + "PRIVMSG #a,ann :\u{2}the sun\r\n"
-    + "PRIVMSG bob :\u{2}The quick brown fox jumps over the lazy dog, then naps in \r\n"
-    + "PRIVMSG bob :\u{2}the sun\r\n"
-
-  with_tool(() => {
-    expect run_command("encode session", input: queue) == CommandResult { stdout: expected }
-  })
+  text = "\u{2}The quick brown fox jumps over the lazy dog, then naps in the sun"
+  expect_encode(
+    session_log,
+    [entry(["#a", "#A", "ann", "bob"], text)],
+    [
+      "PRIVMSG #a,ann :\u{2}The quick brown fox jumps over the lazy dog, then naps in ",
+      "PRIVMSG #a,ann :\u{2}the sun",
+      "PRIVMSG bob :\u{2}The quick brown fox jumps over the lazy dog, then naps in ",
+      "PRIVMSG bob :\u{2}the sun",
+    ],
+  )
 }
 
 test "whatever the session, a queue reaches just its recipients, whole and once" (
@@ -159,10 +228,8 @@ test "whatever the session, a queue reaches just its recipients, whole and once"
   to: List<Nick>,
   atoms: List<Atom>,
 ) with scenarios {
-  var real = Network {}, log = List<Text>()
-  for step in [Step.live(:connect(first)), :live(:set_limits(line_limit, max_targets))] + steps {
-    log.append(real.run(step))
-  }
+  var real = Network {}
+  log = real.run_session(first, [Step.live(:set_limits(line_limit, max_targets))] + steps)
 
   // The second announcement has no spaces, so it fills its lines to the last byte.
   queue: List<(List<Nick>, Text)> = [
@@ -170,19 +237,13 @@ test "whatever the session, a queue reaches just its recipients, whole and once"
     ([Nick.long, :brace, :upper], "x".repeat(600)),
   ]
 
-  entries = queue.map(((nicks, text)) => {
-    json.encode(Announcement { to: nicks.map(nick => nick.text), text })
-  })
+  entries = queue.map(((nicks, text)) => entry(nicks.map(nick => nick.text), text))
 
-  scenarios.run(main, autostart: false, files: [("session", log_of(log))], () => {
+  with_session(log_of(log), () => {
     result = run_command("encode session", input: entries.join("\n"))
     expect result.exit_code == 0 and result.stderr == ""
     for nick in Nick.all {
-      texts = queue.filter(((nicks, _)) => nicks.any(other => real.is_same(nick, other)))
-      expect client.shows_whole(
-        real.relay(result.stdout, nick),
-        texts.map(each => each.1).join("\u{f}\n"),
-      )
+      expect client.shows_whole(real.relay(result.stdout, nick), real.meant_for(queue, nick))
     }
   })
 }
@@ -190,10 +251,10 @@ test "whatever the session, a queue reaches just its recipients, whole and once"
 test "each reason for a refusal is reported, with the queue's name" with scenarios {
   long_name = "n".repeat(70)
   queue = [
-    `{"to": [], "text": "hi"}`,
-    `{"to": ["#a"], "text": " \n\u0002"}`,
-    json.encode(Announcement { to: ["#a", long_name], text: "hi" }),
-    `{"to": ["#a"], "label": "\r\nQUIT :", "text": "hi"}`,
+    entry([], "hi"),
+    entry(["#a"], " \n\u{2}"),
+    entry(["#a", long_name], "hi"),
+    entry(["#a"], "hi", label: "\r\nQUIT :"),
   ]
 
   with_tool(() => {
@@ -212,10 +273,7 @@ test "each reason for a refusal is reported, with the queue's name" with scenari
 test "neither a server nor a queue can control the terminal through a warning" with scenarios {
   control = each("\u{1b}[2J", "\u{9b}2J", "\u{202e}", "\u{7f}")
   log = ":s 001 bot :Hi\n:s 005 bot LINELEN={control}\n"
-  queue = [
-    json.encode(Announcement { to: [",{control}"], text: "hi" }),
-    "\{{json.quote(control)}: 1}",
-  ]
+  queue = [entry([",{control}"], "hi"), "\{{json.quote(control)}: 1}"]
 
   with_tool(() => {
     scenarios.write_file("hostile", log)
@@ -226,7 +284,7 @@ test "neither a server nor a queue can control the terminal through a warning" w
 
 test "a refused announcement sends nothing, and the others go out" with scenarios {
   queue = [
-    `{"to": ["#a", "b\r\nQUIT"], "text": "one"}`,
+    entry(["#a", "b\r\nQUIT"], "one"),
     "",
     `{"to": ["#a"], "text": "two", "knid": "notice"}`,
     `{"to": ["#a"]`,
@@ -352,32 +410,21 @@ test "a Latin-1 name is shown as text, and takes the bytes that it has" with sce
   })
 }
 
-const addressed_welcome = ":s 001 bot :Welcome bot!~bot@h.example"
-
-// Expects what status prints for a session that leaves the nick and the rules as they were.
-fn expect_status(lines: [Text], user: Str, host: Str, prefix: Int) {
-  expected = "nick: bot\nuser: {user}\nhost: {host}\nprefix: {prefix} bytes\n"
-    + "line limit: 512 bytes\ncase mapping: rfc1459\nPRIVMSG recipients: 1\nNOTICE recipients: 1\n"
-
-  with_tool(() => {
-    expect run_command("status -", input: log_of(lines)) == CommandResult { stdout: expected }
-  })
-}
-
 test "lines leave room for a host that only a reply shows" with scenarios {
   log = log_of([
     addressed_welcome,
     ":s 005 bot LINELEN=160 :are supported",
-    ":s 311 bot bot ~bot project/example/bots/announcer * :A bot",
+    ":s 311 bot bot ~bot {long_host} * :A bot",
   ])
 
-  start = "Version 2.0 is out, with faster builds, smaller downloads, a new theme "
-  queue = json.encode(Announcement { to: ["#a"], text: "{start}and many fixes." })
-  with_tool(() => {
-    scenarios.write_file("whois", log)
-    expect run_command("encode whois", input: queue)
-      == CommandResult { stdout: "PRIVMSG #a :{start}\r\nPRIVMSG #a :and many fixes.\r\n" }
-  })
+  expect_encode(
+    log,
+    [entry(["#a"], release_news)],
+    [
+      "PRIVMSG #a :Version 2.0 is out, with faster builds, smaller downloads, a new theme ",
+      "PRIVMSG #a :and many fixes.",
+    ],
+  )
 }
 
 test "a reply makes each part that differs unknown" with scenarios {
@@ -436,25 +483,6 @@ test "no room is kept for what an earlier connection or history showed" with sce
   expect_status(lines, user: "unknown", host: "unknown", prefix: 82)
 }
 
-const motd_end = ":s 376 bot :End of MOTD"
-
-const release_news =
-  "Version 2.0 is out, with faster builds, smaller downloads, a new theme and many fixes."
-
-fn entry(take to: List<Text>, text: Str, label: Str = "") -> Text {
-  json.encode(Announcement { to, text, label })
-}
-
-fn expect_live(options: Str, input: [Text], output: [Text], reports: [Text] = []) {
-  with_tool(() => {
-    expect run_command("live {options}", input: log_of(input)) == CommandResult {
-      exit_code: if reports.is_empty() { 0 } else { 1 },
-      stdout: log_of(output),
-      stderr: reports.map(report => "linebudget: -:{report}\n").join(""),
-    }
-  })
-}
-
 test "live holds announcements until the greeting has given the rules" with scenarios {
   input: List<Text> = [
     entry(["ann[", `ann{`, "#a", "#A"], "Back online"),
@@ -497,7 +525,7 @@ test "live splits what's waiting again after a host change" with scenarios {
     ":s 005 bot LINELEN=110 :are supported",
     motd_end,
     entry(["#a"], text),
-    ":s 396 bot project/example/bots/announcer :is now your host",
+    ":s 396 bot {long_host} :is now your host",
   ]
 
   expect_live("--burst 1 --interval 1000", input, [
@@ -657,20 +685,6 @@ test "if live can't print, it reports the line that was lost and all after it" w
   })
 }
 
-// Expects the same lines and reasons from encode and from live, under the limits in these tokens.
-fn expect_both(tokens: Str, queue: [Text], output: [Text], reasons: [Text] = []) {
-  greeting = log_of([addressed_welcome, ":s 005 bot {tokens} :are supported", motd_end])
-  scenarios.run(main, autostart: false, files: [("session", greeting)], () => {
-    encoded = run_command("encode session", input: log_of(queue))
-    for result in [encoded, run_command("live", input: greeting + log_of(queue))] {
-      expect result.exit_code == if reasons.is_empty() { 0 } else { 1 }
-      expect result.stdout == log_of(output)
-      expect result.stderr.lines().map(line => copy (line.cut_text(": not sent: ").1 else line))
-        == reasons
-    }
-  })
-}
-
 test "a label begins every line, and an empty one is the same as none" with scenarios {
   queue = [entry(["#a"], release_news, label: "[release] "), entry(["#a"], release_news, label: "")]
   expect_both("LINELEN=100", queue, [
@@ -743,7 +757,7 @@ test "live keeps the label when it splits the rest again" with scenarios {
     ":s 005 bot LINELEN=110 :are supported",
     motd_end,
     entry(["#a"], text, label: "[release] "),
-    ":s 396 bot project/example/bots/announcer :is now your host",
+    ":s 396 bot {long_host} :is now your host",
   ]
 
   expect_live("--burst 1 --interval 1000", input, [
@@ -769,8 +783,6 @@ test "live drops the rest if its label leaves it no room" with scenarios {
     ["3: partly sent: a line to #a has no room for the text"],
   )
 }
-
-const long_host = "project/example/bots/announcer"
 
 test "a host that's shown before the welcome counts, though a limit doesn't" with scenarios {
   lines: List<Text> = [
@@ -825,16 +837,14 @@ test "lines leave room for a host that only the bot's own batch shows" with scen
     ":bot!~bot@{long_host} BATCH {each("+1 draft/multiline #a", "-1")}",
   ])
 
-  expected = log_of([
-    "PRIVMSG #a :Version 2.0 is out, with faster builds, smaller ",
-    "PRIVMSG #a :downloads, a new theme and many fixes.",
-  ])
-
-  with_tool(() => {
-    scenarios.write_file("batch", log)
-    expect run_command("encode batch", input: entry(["#a"], release_news))
-      == CommandResult { stdout: expected }
-  })
+  expect_encode(
+    log,
+    [entry(["#a"], release_news)],
+    [
+      "PRIVMSG #a :Version 2.0 is out, with faster builds, smaller ",
+      "PRIVMSG #a :downloads, a new theme and many fixes.",
+    ],
+  )
 }
 
 test "live takes an announcement after a tab, a CR or a byte-order mark" with scenarios {
@@ -872,31 +882,17 @@ fn Padded.line(self) -> List<u8> {
 
 fn pad(paddings: [Padding]) -> List<u8> { paddings.flat_map(padding => copy padding.bytes) }
 
-// The greeting comes last, so that each entry has the same line number in both.
-fn run_encode_and_live(queue: [u8]) -> (CommandResult, CommandResult) {
-  greeting = log_of([addressed_welcome, motd_end])
-  scenarios.write_file("greeting", greeting)
-  (
-    run_command("encode greeting", input: queue),
-    run_command("live --interval 0", input: concat([queue, greeting])),
-  )
-}
-
 test "however an announcement is padded, live sends or refuses it as encode does" (
   queue: PaddedQueue,
 ) with scenarios {
-  with_tool(() => {
-    (encoded, live) = run_encode_and_live(queue.flat_map(padded => padded.line()))
+  with_both_results(queue.flat_map(padded => padded.line()), "", (encoded, live) => {
     expect live == encoded
   })
 }
 
 test "whichever byte begins a line, live sends just what encode does" with scenarios {
   queue = List.filled_by(256, byte => concat([[u8(byte)], entry(["#a"], "{byte}"), "\n"]))
-  with_tool(() => {
-    (encoded, live) = run_encode_and_live(queue.join(""))
-    expect live.stdout == encoded.stdout
-  })
+  with_both_results(queue.join(""), "", (encoded, live) => { expect live.stdout == encoded.stdout })
 }
 
 test "decode shows an event in each channel of its list" with scenarios {
@@ -1024,9 +1020,7 @@ test "whatever happens meanwhile, live gets each text to its recipients once, at
     expect live.exit_code() == 0 and live.stderr() == ""
 
     for nick in Nick.all {
-      texts =
-        relay.queue.filter(((nicks, _)) => nicks.any(other => relay.real.is_same(nick, other)))
-      expect client.shows_whole(relay.screens[Int(nick)], texts.map(each => each.1).join("\u{f}\n"))
+      expect client.shows_whole(relay.screens[Int(nick)], relay.real.meant_for(relay.queue, nick))
     }
 
     for last, (_, end) in relay.times {

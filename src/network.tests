@@ -123,6 +123,13 @@ pub fn Network.run(edit self, step: Step) -> List<Text> {
   }
 }
 
+// Connects, takes the steps, and returns all the lines that the bot receives.
+pub fn Network.run_session(edit self, first: Connection, steps: [Step]) -> List<Text> {
+  var lines = @run(:live(:connect(first)))
+  for step in steps { lines.append(@run(step)) }
+  lines
+}
+
 fn Network.announce(edit self, event: Event) -> List<Text> {
   me = @nick.text
   from_me = ":{@mask()}"
@@ -319,4 +326,10 @@ pub fn Network.relay(self, sent: Str, person: Nick) -> List<Text> {
   }
 
   received
+}
+
+// All that one person should be shown of these announcements, as a single message.
+pub fn Network.meant_for(self, queue: [(List<Nick>, Text)], person: Nick) -> Text {
+  theirs = queue.filter(((nicks, _)) => nicks.any(nick => @is_same(nick, person)))
+  theirs.map(((_, text)) => text).join("\u{f}\n")
 }
