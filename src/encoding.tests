@@ -9,9 +9,48 @@ fn known_bot() -> Bot {
   bot
 }
 
+fn limits(line_limit: Int, max_targets: Int = 1) -> Rules {
+  Rules { line_limit: server.Positive(line_limit), targets_of_any_command: :at_most(max_targets) }
+}
+
 fn sent(announcement: Announcement, rules: Rules = Rules {}) -> List<Text> {
   encode(announcement, known_bot(), rules).map(line => line.wire())
 }
+
+fn accept(announcement: Announcement, rules: Rules) {
+  var delivery = Delivery.new(announcement)
+  delivery.adapt(known_bot(), rules)
+}
+
+// Makes a line under each of the rules in turn, and all the rest under the last.
+fn delivered(announcement: Announcement, changes: [Rules]) -> List<Text> {
+  var delivery = Delivery.new(announcement), lines = List<Text>()
+  while delivery.next_line(known_bot(), changes[min(lines.size, changes.size - 1)]) is some(line) {
+    lines.push(line.wire())
+  }
+
+  expect delivery.is_finished()
+  lines
+}
+
+// Spellings with the same `person` are one recipient to an rfc1459 server.
+table Name   | spelling: Str                 | person: Int {
+  ann        | "ann["                        | 0
+  ann_upper  | "ANN["                        | 0
+  ann_brace  | `Ann{`                        | 0
+  room       | "#café"                       | 1
+  room_upper | "#CAFé"                       | 1
+  other_room | "#cafÉ"                       | 2
+  long       | "#a-channel-with-a-long-name" | 3
+}
+
+type LineLimit = Int where 110 <= it <= 220
+type MaxTargets = Int where 1 <= it <= 4
+type AnyLineLimit = Int where 10 <= it <= 220
+type FewAtoms = List<Atom> where it.size <= 4
+type TightLineLimit = Int where 40 <= it <= 130
+
+// Encoding a whole announcement.
 
 test "each kind of announcement" {
   hello = Announcement { to: ["#a"], text: ":hi" }
@@ -53,6 +92,41 @@ test "what can't be sent is refused" {
   expect sent(Announcement { to: ["#a", "b".repeat(480)], text: "hi" }) fails :no_room(_)
   expect sent(Announcement { to: ["#a"], text: "hi" }, Rules { line_limit: 1 }) fails :no_room(_)
 }
+
+test "through a model server, each recipient sees the whole message once" (
+  first: Name,
+  others: List<Name>,
+  atoms: List<Atom>,
+  kind: Kind,
+  line_limit: LineLimit,
+  max_targets: MaxTargets,
+) {
+  given = others + [first]
+  text = client.message_of(atoms) + "!"
+  rules = Rules { line_limit, targets_of_any_command: :at_most(max_targets) }
+  var screens = List.filled(4, List<Text>())
+  for line in sent(Announcement { to: given.map(name => name.spelling), text, kind }, rules) {
+    expect (prefix + line).size <= line_limit
+    [command, list, trailing] = line.split_n(' ', 3) else panic("too few parameters")
+    expect command == if kind is :notice { "NOTICE" } else { "PRIVMSG" }
+    expect list.split(',').count() <= max_targets
+
+    (start, end) = if kind is :action { (":\u{1}ACTION ", "\u{1}\r\n") } else { (":", "\r\n") }
+    body = trailing.strip_prefix(start)?.strip_suffix(end) else panic("badly framed")
+    expect body.find_in(ascii_set("\r\n\u{0}\u{1}")) is none
+    for target in list.split(',') {
+      name = Name.all.first_where(known => known.spelling == target) else panic("a stranger")
+      screens[name.person].push(body)
+    }
+  }
+
+  for person, screen in screens {
+    is_addressed = given.any(name => name.person == person)
+    expect client.shows_whole(screen, if is_addressed { text } else { "" })
+  }
+}
+
+// Labels.
 
 test "a label's bytes come off the room" {
   full = Announcement { to: ["#a"], label: "é".repeat(238), text: "abc" }
@@ -111,70 +185,7 @@ test "however a label ends and a text starts, each looks as it would alone" {
   }
 }
 
-// Spellings with the same `person` are one recipient to an rfc1459 server.
-table Name   | spelling: Str                 | person: Int {
-  ann        | "ann["                        | 0
-  ann_upper  | "ANN["                        | 0
-  ann_brace  | `Ann{`                        | 0
-  room       | "#café"                       | 1
-  room_upper | "#CAFé"                       | 1
-  other_room | "#cafÉ"                       | 2
-  long       | "#a-channel-with-a-long-name" | 3
-}
-
-type LineLimit = Int where 110 <= it <= 220
-type MaxTargets = Int where 1 <= it <= 4
-
-test "through a model server, each recipient sees the whole message once" (
-  first: Name,
-  others: List<Name>,
-  atoms: List<Atom>,
-  kind: Kind,
-  line_limit: LineLimit,
-  max_targets: MaxTargets,
-) {
-  given = others + [first]
-  text = client.message_of(atoms) + "!"
-  rules = Rules { line_limit, targets_of_any_command: :at_most(max_targets) }
-  var screens = List.filled(4, List<Text>())
-  for line in sent(Announcement { to: given.map(name => name.spelling), text, kind }, rules) {
-    expect (prefix + line).size <= line_limit
-    [command, list, trailing] = line.split_n(' ', 3) else panic("too few parameters")
-    expect command == if kind is :notice { "NOTICE" } else { "PRIVMSG" }
-    expect list.split(',').count() <= max_targets
-
-    (start, end) = if kind is :action { (":\u{1}ACTION ", "\u{1}\r\n") } else { (":", "\r\n") }
-    body = trailing.strip_prefix(start)?.strip_suffix(end) else panic("badly framed")
-    expect body.find_in(ascii_set("\r\n\u{0}\u{1}")) is none
-    for target in list.split(',') {
-      name = Name.all.first_where(known => known.spelling == target) else panic("a stranger")
-      screens[name.person].push(body)
-    }
-  }
-
-  for person, screen in screens {
-    is_addressed = given.any(name => name.person == person)
-    expect client.shows_whole(screen, if is_addressed { text } else { "" })
-  }
-}
-
-// Makes a line under each of the rules in turn, and all the rest under the last.
-fn delivered(announcement: Announcement, changes: [Rules]) -> List<Text> {
-  var delivery = Delivery.new(announcement), lines = List<Text>()
-  while delivery.next_line(known_bot(), changes[min(lines.size, changes.size - 1)]) is some(line) {
-    lines.push(line.wire())
-  }
-
-  expect delivery.is_finished()
-  lines
-}
-
-fn limits(line_limit: Int, max_targets: Int = 1) -> Rules {
-  Rules { line_limit: server.Positive(line_limit), targets_of_any_command: :at_most(max_targets) }
-}
-
-type AnyLineLimit = Int where 10 <= it <= 220
-type FewAtoms = List<Atom> where it.size <= 4
+// How a delivery compares with `encode`.
 
 test "if nothing changes, a delivery is refused or encoded just as by encode" (
   given: List<Name>,
@@ -196,9 +207,11 @@ test "if nothing changes, a delivery is refused or encoded just as by encode" (
   expect delivered(announcement, [rules]) == expected
 }
 
-fn accept(announcement: Announcement, rules: Rules) {
-  var delivery = Delivery.new(announcement)
-  delivery.adapt(known_bot(), rules)
+test "a byte that can't be sent counts as one toward a group's size, though its mark is longer" {
+  (first, second) = ("a".repeat(30), "b".repeat(30))
+  news = Announcement { to: [first, second], text: "\u{0}".repeat(20) }
+  expected = [14, 6].map(count => "PRIVMSG {first},{second} :{"\u{fffd}".repeat(count)}\r\n")
+  expect sent(news, limits(135, 2)) == expected and delivered(news, [limits(135, 2)]) == expected
 }
 
 test "with neither room nor text, encode finds no room and a delivery no text" {
@@ -207,12 +220,7 @@ test "with neither room nor text, encode finds no room and a delivery no text" {
   expect accept(blank, limits(each(1, 34))) fails :no_text
 }
 
-test "a byte that can't be sent counts as one toward a group's size, though its mark is longer" {
-  (first, second) = ("a".repeat(30), "b".repeat(30))
-  news = Announcement { to: [first, second], text: "\u{0}".repeat(20) }
-  expected = [14, 6].map(count => "PRIVMSG {first},{second} :{"\u{fffd}".repeat(count)}\r\n")
-  expect sent(news, limits(135, 2)) == expected and delivered(news, [limits(135, 2)]) == expected
-}
+// A delivery whose rules change.
 
 test "the rest is split again, for less room or for more" {
   counting = Announcement { to: ["#a"], text: "one \u{2}two three four five six" }
@@ -262,8 +270,6 @@ test "only those who still wait need room, but all of them do" {
   expect delivery.next_line(known_bot(), limits(512)) is not none
   expect delivery.next_line(known_bot(), limits(each(1, 99))) fails :no_room(_)
 }
-
-type TightLineLimit = Int where 40 <= it <= 130
 
 test "however tight the limits get, a delivery ends in a refusal or with everyone's whole text" (
   given: List<Name>,

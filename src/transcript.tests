@@ -1,12 +1,22 @@
 import ./message
 
 const welcome = ":irc.example 001 bot :Welcome"
+const use_ascii = ":s 005 bot CASEMAPPING=ascii :are supported"
 
-fn decoded(lines: [Str], shows_tags: Bool = false) -> List<Text> {
+// With `is_latin1`, each character is sent as one byte.
+fn decoded(lines: [Str], shows_tags: Bool = false, is_latin1: Bool = false) -> List<Text> {
   var transcript = Transcript.new(shows_tags)
-  for line in lines { transcript.add(message.parse(line)) }
+  for line in lines {
+    sent = if is_latin1 { line.char_list().map(char => u8(Int(char))) } else { copy line.bytes }
+    transcript.add(message.parse(sent))
+  }
+
   transcript.finish()
 }
+
+fn entries(lines: [Text]) -> List<Text> { copy decoded(lines.map(line => line[..]))[1..] }
+
+// How each line is worded, and which are refused.
 
 test "each kind of speech" {
   expect decoded([
@@ -29,6 +39,27 @@ test "each kind of speech" {
     ]
 }
 
+test "what happens in a channel" {
+  expect decoded([
+    ":ann!a@h JOIN #a account :Ann Example",
+    ":ann!a@h TOPIC #a :\u{2}News",
+    ":ann!a@h TOPIC #a :",
+    ":ann!a@h KICK #a bob :spam",
+    ":ann!a@h PART #a",
+  ])[1..]
+    == [
+      "-- ann joined",
+      "-- ann set the topic: News",
+      "-- ann cleared the topic",
+      "-- ann kicked bob (spam)",
+      "-- ann left",
+    ]
+}
+
+test "JOIN 0 is shown as a channel" {
+  expect decoded([":ann JOIN 0"]) == ["== 0 ==", "-- ann joined"]
+}
+
 test "a valid time tag is shown in UTC" {
   expect decoded([
     "@time=2027-01-06T10:00:05.250Z :ann PRIVMSG #a :one",
@@ -36,6 +67,38 @@ test "a valid time tag is shown in UTC" {
     "@time=noon :ann PRIVMSG #a :three",
   ])[1..] == ["[2027-01-06 10:00:05] <ann> one", "[2027-01-05 23:30:00] <ann> two", "<ann> three"]
 }
+
+test "a log that's all in Latin-1 reads as it would in UTF-8" {
+  lines = [
+    ":s 005 bot STATUSMSG=§ :are supported",
+    "@é=è :zoé JOIN #é",
+    ":zoé TOPIC #é :é",
+    ":zoé PRIVMSG §#é :\u{1}ACTION é\u{1}",
+    ":zoé KICK #é léa :é",
+    ":zoé PRIVMSG léa :é",
+    ":zoé BATCH +é draft/multiline #é",
+    "@batch=é :zoé PRIVMSG #é :Ã",
+    "@batch=é;draft/multiline-concat :zoé PRIVMSG #é :©",
+    ":zoé BATCH -é",
+    ":zoé NICK zoë",
+    ":zoë QUIT :é",
+  ]
+
+  expect decoded(lines, true, is_latin1: true) == decoded(lines, true)
+}
+
+test "nothing from the log can control the terminal" {
+  lines = decoded(["@a=\\n\u{9b} :a\u{1b}nn PRIVMSG #\u{7} :\u{1b}[2J\rx\u{202e}"], true)
+  expect lines
+    == ["== #\u{fffd} ==", "<a\u{fffd}nn> \u{fffd}[2J\u{fffd}x\u{fffd}  \{\"a\":\"\\n\u{fffd}\"}"]
+}
+
+test "a line that lacks a parameter is refused" {
+  line = each("PRIVMSG #a", "NOTICE", "JOIN", "KICK #a", "TOPIC #a", "NICK")
+  expect decoded([":ann {line}"]) fails Incomplete {}
+}
+
+// Which conversation a line goes in.
 
 test "channels are told apart by the server's rules" {
   expect decoded([
@@ -57,208 +120,6 @@ test "a line with no source" {
   expect decoded(["PRIVMSG ann :hi"]) == ["== ann ==", "<me> hi"]
   expect decoded(["NOTICE AUTH :Hold on"]) == ["== server ==", "-server- Hold on"]
 }
-
-test "nothing from the log can control the terminal" {
-  lines = decoded(["@a=\\n\u{9b} :a\u{1b}nn PRIVMSG #\u{7} :\u{1b}[2J\rx\u{202e}"], true)
-  expect lines
-    == ["== #\u{fffd} ==", "<a\u{fffd}nn> \u{fffd}[2J\u{fffd}x\u{fffd}  \{\"a\":\"\\n\u{fffd}\"}"]
-}
-
-test "what happens in a channel" {
-  expect decoded([
-    ":ann!a@h JOIN #a account :Ann Example",
-    ":ann!a@h TOPIC #a :\u{2}News",
-    ":ann!a@h TOPIC #a :",
-    ":ann!a@h KICK #a bob :spam",
-    ":ann!a@h PART #a",
-  ])[1..]
-    == [
-      "-- ann joined",
-      "-- ann set the topic: News",
-      "-- ann cleared the topic",
-      "-- ann kicked bob (spam)",
-      "-- ann left",
-    ]
-}
-
-test "a nick change or a quit shows where that person still is" {
-  expect decoded([
-    ":ann JOIN #a",
-    ":ann JOIN #b",
-    ":bob KICK #b ANN",
-    ":ann NICK anna",
-    ":anna QUIT :bye",
-    ":stranger QUIT",
-  ])
-    == [
-      "== #a ==",
-      "-- ann joined",
-      "-- ann is now anna",
-      "-- anna quit (bye)",
-      "",
-      "== #b ==",
-      "-- ann joined",
-      "-- bob kicked ANN",
-    ]
-}
-
-test "a quit in one channel's history doesn't show in another, or hide a later quit" {
-  expect decoded([
-    ":ann JOIN #a",
-    ":s BATCH +1 chathistory #b",
-    "@batch=1 :ann QUIT :long ago",
-    ":s BATCH -1",
-    ":ann QUIT :just now",
-  ])
-    == [
-      "== #a ==",
-      "-- ann joined",
-      "-- ann quit (just now)",
-      "",
-      "== #b ==",
-      "-- ann quit (long ago)",
-    ]
-}
-
-type Deed = join | speak | part | kick | rename | quit
-data Happening { is_by_ann: Bool, deed: Deed, is_in_a: Bool, is_replayed: Bool }
-
-fn Happening.lines(self) -> List<Text> {
-  (nick, other) = if @is_by_ann { ("ann", "bob") } else { ("bob", "ann") }
-  channel = if @is_in_a { "#a" } else { "#b" }
-  line = match @deed {
-    :join => ":{nick} JOIN {channel}"
-    :speak => ":{nick} PRIVMSG {channel} :hi"
-    :part => ":{nick} PART {channel}"
-    :kick => ":{nick} KICK {channel} {other}"
-    :rename => ":{nick} NICK {other}"
-    :quit => ":{nick} QUIT"
-  }
-
-  if not @is_replayed { return [line] }
-  ["BATCH +1 chathistory {channel}", "@batch=1;time=2020-01-01T00:00:00Z {line}", "BATCH -1"]
-}
-
-fn both_channels(happenings: [Happening]) -> List<Text> {
-  lines = happenings.flat_map(happening => happening.lines())
-  decoded([":op JOIN #a", ":op JOIN #b"][..] + lines.map(line => line[..]))
-}
-
-test "history shows once, in its own channel, and changes nothing else" (all: List<Happening>) {
-  shown = both_channels(all)
-  expect shown.filter(line => not line.starts_with("[2020"))
-    == both_channels(all.filter(happening => not happening.is_replayed))
-
-  gap = shown.find("") else panic("there are two conversations")
-  is_in_a = each(true, false)
-  conversation = if is_in_a { shown[..gap] } else { shown[gap..] }
-  expect conversation.count(line => line.starts_with("[2020"))
-    == all.count(happening => happening.is_replayed and happening.is_in_a == is_in_a)
-}
-
-test "a line that lacks a parameter is refused" {
-  line = each("PRIVMSG #a", "NOTICE", "JOIN", "KICK #a", "TOPIC #a", "NICK")
-  expect decoded([":ann {line}"]) fails Incomplete {}
-}
-
-const batch: List<Text> = [
-  "@time=2027-01-06T10:00:00Z :ann BATCH +7 draft/multiline #a",
-  "@batch=7 :ann PRIVMSG #a :one long ",
-  "@batch=7;draft/multiline-concat :ann PRIVMSG #a :line",
-  "@batch=7 :ann PRIVMSG #a :and another",
-]
-
-const joined_batch: List<Text> = [
-  "[2027-01-06 10:00:00] <ann> one long line",
-  "[2027-01-06 10:00:00] <ann> and another",
-]
-
-fn entries(lines: [Text]) -> List<Text> { copy decoded(lines.map(line => line[..]))[1..] }
-
-test "a multiline batch is put back together" {
-  expect entries(batch + ["BATCH -7", ":bob PRIVMSG #a :ok"]) == joined_batch + ["<bob> ok"]
-}
-
-test "a batch that never closes isn't lost" {
-  expect entries(batch) == joined_batch
-  expect entries(batch + batch + ["BATCH -7"]) == joined_batch + joined_batch
-}
-
-test "a batch that a lost connection cut off keeps its place" {
-  expect decoded([
-    welcome,
-    ":ann BATCH +1 draft/multiline bot",
-    "@batch=1 :ann PRIVMSG bot :first",
-    ":irc.example 001 bot_ :Welcome",
-    ":ann PRIVMSG bot_ :second",
-  ]) == ["== ann ==", "<ann> first", "<ann> second"]
-}
-
-test "a line outside a batch is never joined to another" {
-  expect entries([":ann PRIVMSG #a :x", "@batch=9;draft/multiline-concat :bob PRIVMSG #a :y"])
-    == ["<ann> x", "<bob> y"]
-}
-
-// Lines that refer to each other, so that any order of them finds the odd states.
-table Sample    | line: Str {
-  greeting      | ":s 001 Ann[ :Hi"
-  mapping       | ":s 005 ann CASEMAPPING=ascii STATUSMSG=@é :are supported"
-  join          | ":Ann[ JOIN #A["
-  part          | `:ann{ PART #a{`
-  nick          | ":Ann[ NICK :"
-  quit          | ":Ann[ QUIT :\u{1b}[2J"
-  open          | "BATCH +1 draft/multiline #a"
-  close         | "BATCH -1"
-  part_of_batch | "@batch=1;draft/multiline-concat :Ann[ PRIVMSG #a :§"
-  private       | ":bob NOTICE Ann[ :§\u{7}"
-  marked        | ": PRIVMSG é#a :\u{1}§"
-}
-
-test "in any order, nothing that's said is lost or unsafe to print" (samples: List<Sample>) {
-  text = decoded(samples.map(sample => sample.line), true).join(" ")
-  expect text.count("§") == samples.count(sample => sample.line.contains("§"))
-  expect not text.char_list().any(char => char.is_unsafe_to_print())
-}
-
-test "losing the connection is the same as closing its batch first" (
-  earlier: List<Sample>,
-  later: List<Sample>,
-) {
-  before = earlier.map(sample => sample.line)
-  after = [welcome][..] + later.map(sample => sample.line)
-  expect decoded(before + after) == decoded(before + [Sample.close.line] + after)
-}
-
-// Each line's characters are sent as Latin-1 bytes.
-fn decoded_latin1(lines: [Str]) -> List<Text> {
-  var transcript = Transcript.new(true)
-  for line in lines {
-    transcript.add(message.parse(line.char_list().map(char => u8(Int(char)))))
-  }
-
-  transcript.finish()
-}
-
-test "a log that's all in Latin-1 reads as it would in UTF-8" {
-  lines = [
-    ":s 005 bot STATUSMSG=§ :are supported",
-    "@é=è :zoé JOIN #é",
-    ":zoé TOPIC #é :é",
-    ":zoé PRIVMSG §#é :\u{1}ACTION é\u{1}",
-    ":zoé KICK #é léa :é",
-    ":zoé PRIVMSG léa :é",
-    ":zoé BATCH +é draft/multiline #é",
-    "@batch=é :zoé PRIVMSG #é :Ã",
-    "@batch=é;draft/multiline-concat :zoé PRIVMSG #é :©",
-    ":zoé BATCH -é",
-    ":zoé NICK zoë",
-    ":zoë QUIT :é",
-  ]
-
-  expect decoded_latin1(lines) == decoded(lines, true)
-}
-
-const use_ascii = ":s 005 bot CASEMAPPING=ascii :are supported"
 
 test "a change in the rule for names neither splits a channel nor merges two" {
   expect decoded([
@@ -303,6 +164,34 @@ test "two people stay in one conversation when a new rule sorts them the other w
     == ["== a_ and a[ ==", "<a[> before", "<a[> after"]
 }
 
+// Where people have been seen.
+
+test "a nick change or a quit shows where that person still is" {
+  expect decoded([
+    ":ann JOIN #a",
+    ":ann JOIN #b",
+    ":bob KICK #b ANN",
+    ":ann NICK anna",
+    ":anna QUIT :bye",
+    ":stranger QUIT",
+  ])
+    == [
+      "== #a ==",
+      "-- ann joined",
+      "-- ann is now anna",
+      "-- anna quit (bye)",
+      "",
+      "== #b ==",
+      "-- ann joined",
+      "-- bob kicked ANN",
+    ]
+}
+
+test "someone who kicks themselves along with others has left" {
+  expect decoded([":ann KICK #a ann,bob", ":ann QUIT"])
+    == ["== #a ==", "-- ann kicked ann", "-- ann kicked bob"]
+}
+
 test "a new nick displaces just one of two that an earlier rule told apart" {
   renamer = each("a[", "ann")
   expect decoded([
@@ -314,11 +203,6 @@ test "a new nick displaces just one of two that an earlier rule told apart" {
     ":{renamer} NICK A[",
     `:A{ QUIT`,
   ])[3..] == ["-- {renamer} is now A[", "", "== #b ==", `-- A{ joined`, `-- A{ quit`]
-}
-
-test "someone who kicks themselves along with others has left" {
-  expect decoded([":ann KICK #a ann,bob", ":ann QUIT"])
-    == ["== #a ==", "-- ann kicked ann", "-- ann kicked bob"]
 }
 
 test "a person is followed through a nick change, past a replay and a stranger's quit" {
@@ -350,4 +234,128 @@ test "a person is followed through a nick change, past a replay and a stranger's
     ]
 }
 
-expect decoded([":ann JOIN 0"]) == ["== 0 ==", "-- ann joined"]
+// Replayed history.
+
+type Deed = join | speak | part | kick | rename | quit
+data Happening { is_by_ann: Bool, deed: Deed, is_in_a: Bool, is_replayed: Bool }
+
+fn Happening.lines(self) -> List<Text> {
+  (nick, other) = if @is_by_ann { ("ann", "bob") } else { ("bob", "ann") }
+  channel = if @is_in_a { "#a" } else { "#b" }
+  line = match @deed {
+    :join => ":{nick} JOIN {channel}"
+    :speak => ":{nick} PRIVMSG {channel} :hi"
+    :part => ":{nick} PART {channel}"
+    :kick => ":{nick} KICK {channel} {other}"
+    :rename => ":{nick} NICK {other}"
+    :quit => ":{nick} QUIT"
+  }
+
+  if not @is_replayed { return [line] }
+  ["BATCH +1 chathistory {channel}", "@batch=1;time=2020-01-01T00:00:00Z {line}", "BATCH -1"]
+}
+
+fn both_channels(happenings: [Happening]) -> List<Text> {
+  lines = happenings.flat_map(happening => happening.lines())
+  decoded([":op JOIN #a", ":op JOIN #b"][..] + lines.map(line => line[..]))
+}
+
+test "a quit in one channel's history doesn't show in another, or hide a later quit" {
+  expect decoded([
+    ":ann JOIN #a",
+    ":s BATCH +1 chathistory #b",
+    "@batch=1 :ann QUIT :long ago",
+    ":s BATCH -1",
+    ":ann QUIT :just now",
+  ])
+    == [
+      "== #a ==",
+      "-- ann joined",
+      "-- ann quit (just now)",
+      "",
+      "== #b ==",
+      "-- ann quit (long ago)",
+    ]
+}
+
+test "history shows once, in its own channel, and changes nothing else" (all: List<Happening>) {
+  shown = both_channels(all)
+  expect shown.filter(line => not line.starts_with("[2020"))
+    == both_channels(all.filter(happening => not happening.is_replayed))
+
+  gap = shown.find("") else panic("there are two conversations")
+  is_in_a = each(true, false)
+  conversation = if is_in_a { shown[..gap] } else { shown[gap..] }
+  expect conversation.count(line => line.starts_with("[2020"))
+    == all.count(happening => happening.is_replayed and happening.is_in_a == is_in_a)
+}
+
+// Multiline batches.
+
+const batch: List<Text> = [
+  "@time=2027-01-06T10:00:00Z :ann BATCH +7 draft/multiline #a",
+  "@batch=7 :ann PRIVMSG #a :one long ",
+  "@batch=7;draft/multiline-concat :ann PRIVMSG #a :line",
+  "@batch=7 :ann PRIVMSG #a :and another",
+]
+
+const joined_batch: List<Text> = [
+  "[2027-01-06 10:00:00] <ann> one long line",
+  "[2027-01-06 10:00:00] <ann> and another",
+]
+
+test "a multiline batch is put back together" {
+  expect entries(batch + ["BATCH -7", ":bob PRIVMSG #a :ok"]) == joined_batch + ["<bob> ok"]
+}
+
+test "a batch that never closes isn't lost" {
+  expect entries(batch) == joined_batch
+  expect entries(batch + batch + ["BATCH -7"]) == joined_batch + joined_batch
+}
+
+test "a batch that a lost connection cut off keeps its place" {
+  expect decoded([
+    welcome,
+    ":ann BATCH +1 draft/multiline bot",
+    "@batch=1 :ann PRIVMSG bot :first",
+    ":irc.example 001 bot_ :Welcome",
+    ":ann PRIVMSG bot_ :second",
+  ]) == ["== ann ==", "<ann> first", "<ann> second"]
+}
+
+test "a line outside a batch is never joined to another" {
+  expect entries([":ann PRIVMSG #a :x", "@batch=9;draft/multiline-concat :bob PRIVMSG #a :y"])
+    == ["<ann> x", "<bob> y"]
+}
+
+// Lines in any order.
+
+// Lines that refer to each other, so that any order of them finds the odd states.
+table Sample    | line: Str {
+  greeting      | ":s 001 Ann[ :Hi"
+  mapping       | ":s 005 ann CASEMAPPING=ascii STATUSMSG=@é :are supported"
+  join          | ":Ann[ JOIN #A["
+  part          | `:ann{ PART #a{`
+  nick          | ":Ann[ NICK :"
+  quit          | ":Ann[ QUIT :\u{1b}[2J"
+  open          | "BATCH +1 draft/multiline #a"
+  close         | "BATCH -1"
+  part_of_batch | "@batch=1;draft/multiline-concat :Ann[ PRIVMSG #a :§"
+  private       | ":bob NOTICE Ann[ :§\u{7}"
+  marked        | ": PRIVMSG é#a :\u{1}§"
+}
+
+test "in any order, nothing that's said is lost or unsafe to print" (samples: List<Sample>) {
+  text = decoded(samples.map(sample => sample.line), true).join(" ")
+  expect text.count("§") == samples.count(sample => sample.line.contains("§"))
+  expect not text.char_list().any(char => char.is_unsafe_to_print())
+}
+
+test "losing the connection is the same as closing its batch first" (
+  earlier: List<Sample>,
+  later: List<Sample>,
+) {
+  before = earlier.map(sample => sample.line)
+  after = [welcome][..] + later.map(sample => sample.line)
+  expect decoded(before + after) == decoded(before + [Sample.close.line] + after)
+}
