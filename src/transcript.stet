@@ -1,14 +1,12 @@
 // Sorts IRC messages into conversations that a person can read.
-import json
 import printf
-import time
 import ./charset { to_text }
-import ./formatting
 import ./message { Message, Raw }
 import ./multiline { Joiner }
 import ./names { CaseMapping }
 import ./roster { Roster }
 import ./session { Session }
+import ./wording { Deed }
 
 pub type Transcript {
   shows_tags: Bool,
@@ -22,8 +20,7 @@ pub type Transcript {
   whereabouts: Map<Raw, Set<Raw>> = Map(),
 }
 
-// The line lacks a parameter that its command needs, or a KICK's two lists don't pair up.
-pub data Incomplete {}
+pub type Undecodable = missing_parameter | unpaired_kick
 
 pub fn Transcript.new(shows_tags: Bool) -> Transcript { Transcript { shows_tags } }
 
@@ -37,16 +34,7 @@ pub fn Transcript.add(edit self, take line: Message) {
 // A batch that's still open will never close now.
 fn Transcript.end_connection(edit self) {
   for line in @joiner.close_all() {
-    @add_whole(line) catch Incomplete {} { panic("a batch holds only lines that have their text") }
-  }
-}
-
-fn Transcript.add_whole(edit self, line: Message) {
-  match line.command {
-    "PRIVMSG" | "NOTICE" => @add_speech(line)
-    "JOIN" | "PART" | "KICK" | "TOPIC" => @add_channel_event(line)
-    "NICK" | "QUIT" => @add_user_event(line)
-    else => {}
+    @add_whole(line) catch Undecodable(_) { panic("a batch holds only lines that have their text") }
   }
 }
 
@@ -61,7 +49,7 @@ pub fn Transcript.finish(take self) -> List<Text> {
   var lines = List<Text>()
   for title, edit entries in @conversations {
     if not lines.is_empty() { lines.push("") }
-    lines.push("== {to_text(title)} ==")
+    lines.push(wording.heading(title))
     lines.append(replace(edit entries, []))
   }
 
@@ -69,88 +57,99 @@ pub fn Transcript.finish(take self) -> List<Text> {
   lines
 }
 
-fn Transcript.add_speech(edit self, line: Message) {
-  [targets, text, ..] = line.params else fail Incomplete {}
-  speaker = to_text(@speaker(line))
+fn Transcript.add_whole(edit self, line: Message) {
+  match (line.command[..], line.params[..]) {
+    ("PRIVMSG" | "NOTICE", [targets, text, ..]) => @add_speech(line, targets, text)
+    ("JOIN", [channels, ..]) => @add_to_each(channels, line, :join)
+    ("TOPIC", [channels, topic, ..]) => @add_to_each(channels, line, :set_topic(topic))
+    ("PART", [channels, ..]) => @add_part(line, channels, reason: line.params.get(1))
+    ("KICK", [channels, nicks, ..]) => @add_kicks(line, channels, nicks, reason: line.params.get(2))
+
+    // These two name no conversation. A replay of one belongs to that of its history alone.
+    ("NICK", [nick, ..]) if @session.replayed_from(line) is some(title) => {
+      @add_to(title, line, :change_nick(nick))
+    }
+    ("QUIT", params) if @session.replayed_from(line) is some(title) => {
+      @add_to(title, line, :quit(params.first()))
+    }
+    ("NICK", [nick, ..]) => @add_nick_change(line, nick)
+    ("QUIT", params) => @add_quit(line, reason: params.first())
+
+    ("PRIVMSG" | "NOTICE" | "JOIN" | "TOPIC" | "PART" | "KICK" | "NICK", _) => {
+      fail Undecodable.missing_parameter
+    }
+    else => {}
+  }
+}
+
+fn Transcript.add_speech(edit self, line: Message, targets: [u8], text: [u8]) {
+  speaker = @speaker(line)
   for target in targets.split(',') {
     channel = @session.rules.channel_of(target)
-    is_for_some_members = channel is some(name) and name != target
-    label = if is_for_some_members { "{speaker} to {to_text(target)}" } else { speaker }
+    audience = if channel is some(name) and name != target { target } else { none }
     title = if channel is some(name) { copy name } else { @private_title(line, target) }
-    @record(title, line, describe_speech(line.command, label, text))
+    @record(title, line, wording.describe_speech(line.command, speaker, audience, text))
   }
 }
 
-fn Transcript.add_channel_event(edit self, line: Message) {
-  actor = @speaker(line)
-  events = channel_events(line, actor)
-  for event in events {
-    @record(event.channel, line, "-- {to_text(actor)} {event.deed}")
-  }
+fn Transcript.add_to(edit self, title: [u8], line: Message, deed: Deed) {
+  @record(title, line, wording.describe_deed(@speaker(line), deed))
+}
 
-  // This comes last, since each entry counts the actor as seen, and a kicker may be in the list.
+fn Transcript.add_to_each(edit self, channels: [u8], line: Message, deed: Deed) {
+  description = wording.describe_deed(@speaker(line), deed)
+  for channel in channels.split(',') { @record(channel, line, description) }
+}
+
+fn Transcript.add_part(edit self, line: Message, channels: [u8], reason: [u8]?) {
+  @add_to_each(channels, line, :part(reason))
   if @session.is_history(line) { return }
-  for event in events {
-    if event.leaver is some(nick) { @note_absence(nick, event.channel) }
-  }
+
+  leaver = @speaker(line)
+  for channel in channels.split(',') { @note_absence(leaver, channel) }
 }
 
-data ChannelEvent { channel: [u8], deed: Text, leaver: [u8]? }
+fn Transcript.add_kicks(edit self, line: Message, channels: [u8], nicks: [u8], reason: [u8]?) {
+  kicks = pair_up(channels, nicks)
+  for (channel, nick) in kicks { @add_to(channel, line, :kick(nick, reason)) }
+  if @session.is_history(line) { return }
 
-fn channel_events(line: Message, actor: [u8]) -> List<ChannelEvent> {
-  [channels, ..] = line.params else fail Incomplete {}
-  (deed, leaver): (Text, [u8]?) = match (line.command[..], line.params[1..]) {
-    ("JOIN", _) => ("joined", none)
-    ("PART", rest) => ("left{reason(rest)}", actor)
-    ("KICK", [nicks, ..]) => return kicks(channels, nicks, line.params[2..])
-    ("TOPIC", ["", ..]) => ("cleared the topic", none)
-    ("TOPIC", [topic, ..]) => ("set the topic: {readable(topic)}", none)
-    else => fail Incomplete {}
-  }
-
-  channels.split(',').map(channel => ChannelEvent { channel, deed, leaver })
+  // This comes last, since each entry counts the kicker as seen, and the kicker may be in the list.
+  for (channel, nick) in kicks { @note_absence(nick, channel) }
 }
 
 // A KICK names one channel for all of its nicks, or one for each.
-fn kicks(channel_list: [u8], nick_list: [u8], rest: [Raw]) -> List<ChannelEvent> {
+fn pair_up(channel_list: [u8], nick_list: [u8]) -> List<([u8], [u8])> {
   (channels, nicks) = (channel_list.split(',').list(), nick_list.split(',').list())
-  if channels.size != 1 and channels.size != nicks.size { fail Incomplete {} }
-
-  List.filled_by(nicks.size, at => ChannelEvent {
-    channel: if channels is [only] { only } else { channels[at] },
-    deed: "kicked {to_text(nicks[at])}{reason(rest)}",
-    leaver: nicks[at],
-  })
+  if channels is [only] { return nicks.map(nick => (only, nick)) }
+  if channels.size != nicks.size { fail Undecodable.unpaired_kick }
+  List.filled_by(nicks.size, at => (channels[at], nicks[at]))
 }
 
-fn Transcript.add_user_event(edit self, line: Message) {
-  actor = @speaker(line)
-  var new_nick: Raw? = none
-  if line.command == "NICK" { new_nick = line.params.first() else fail Incomplete {} }
-  event = if new_nick is some(nick) {
-    "is now {to_text(nick)}"
-  } else {
-    "quit{reason(line.params)}"
-  }
+fn Transcript.add_nick_change(edit self, line: Message, nick: [u8]) {
+  known = @nicks.find([@speaker(line)], @rule()) else return
+  previous_holder = @nicks.find([nick], @rule())
+  places = @add_departure(known, line, :change_nick(nick))
+  if previous_holder is some(holder) { _ = @free_nick(holder) }
+  @nicks.add(nick)
+  @whereabouts[nick] = places
+}
 
-  description = "-- {to_text(actor)} {event}"
+fn Transcript.add_quit(edit self, line: Message, reason: [u8]?) {
+  known = @nicks.find([@speaker(line)], @rule()) else return
+  _ = @add_departure(known, line, :quit(reason))
+}
 
-  if @session.replayed_from(line) is some(title) { return @record(title, line, description) }
-
-  known = @nicks.find([actor], @rule()) else return
-  previous_holder = if new_nick is some(nick) { @nicks.find([nick], @rule()) } else { none }
+// Shows the deed wherever the nick has been seen, frees the nick, and returns those conversations.
+fn Transcript.add_departure(edit self, known: [u8], line: Message, deed: Deed) -> Set<Raw> {
   places = @free_nick(known) else panic("each known nick has whereabouts")
-  entry = @entry(line, description)
+  entry = wording.entry(line, wording.describe_deed(@speaker(line), deed), @shows_tags)
   for place in places {
     edit entries = @conversations.get(place) else panic("a conversation is never removed")
     entries.push(entry)
   }
 
-  if previous_holder is some(holder) { _ = @free_nick(holder) }
-  if new_nick is some(nick) {
-    @nicks.add(nick)
-    @whereabouts[nick] = places
-  }
+  places
 }
 
 // Returns the conversations that the nick was in.
@@ -163,10 +162,6 @@ fn Transcript.note_absence(edit self, nick: [u8], title: [u8]) {
   place = @titles.find([title], @rule()) else return
   known = @nicks.find([nick], @rule()) else return
   if edit @whereabouts.get(known) is some(places) { _ = places.swap_remove(place) }
-}
-
-fn reason(params: [Raw]) -> Text {
-  if params is [text, ..] and not text.is_empty() { " ({readable(text)})" } else { "" }
 }
 
 // A line with no source is the bot's own, as the encoder writes it, unless it's a server's
@@ -200,46 +195,9 @@ fn Transcript.rule(self) -> CaseMapping { @session.rules.name_rule() }
 
 fn Transcript.record(edit self, title: [u8], line: Message, description: Str) {
   place = @titles.enter(title, @rule())
-  entry = @entry(line, description)
+  entry = wording.entry(line, description, @shows_tags)
   @conversations.get_or_insert(place, []).push(entry)
   if not @session.is_history(line) {
     @whereabouts.get_or_insert(@nicks.enter(@speaker(line), @rule()), Set()).add(place)
   }
-}
-
-fn Transcript.entry(self, line: Message, description: Str) -> Text {
-  timestamp(line) + description + if @shows_tags { describe_tags(line) } else { "" }
-}
-
-fn describe_speech(command: Str, speaker: Str, text: [u8]) -> Text {
-  is_notice = command == "NOTICE"
-  opened = text.strip_prefix("\u{1}") else {
-    return if is_notice { "-{speaker}- {readable(text)}" } else { "<{speaker}> {readable(text)}" }
-  }
-
-  request = opened.strip_suffix("\u{1}") else opened
-  (verb, rest) = request.cut(' ')
-  if verb == "ACTION" and not is_notice { return "* {speaker} {readable(rest else "")}" }
-  "-- {speaker} sent CTCP {if is_notice { "reply " } else { "" }}{readable(request)}"
-}
-
-fn readable(text: [u8]) -> Text {
-  // Most text is UTF-8, and needn't be copied first.
-  plain = if text.utf8() is some(valid) {
-    formatting.strip(valid)
-  } else {
-    formatting.strip(to_text(text))
-  }
-
-  plain.replace("\t", " ")
-}
-
-// In UTC, or nothing if the line has no valid time tag.
-fn timestamp(line: Message) -> Text {
-  moment = time.parse(line.tags.get("time") else return "") else return ""
-  "[{time.date(moment)} {"{time.time_of_day(moment)}".cut('.').0}] "
-}
-
-fn describe_tags(line: Message) -> Text {
-  if line.tags.is_empty() { "" } else { "  {json.encode(line.tags)}" }
 }

@@ -95,7 +95,11 @@ test "nothing from the log can control the terminal" {
 
 test "a line that lacks a parameter is refused" {
   line = each("PRIVMSG #a", "NOTICE", "JOIN", "KICK #a", "TOPIC #a", "NICK")
-  expect decoded([":ann {line}"]) fails Incomplete {}
+  expect decoded([":ann {line}"]) fails :missing_parameter
+}
+
+test "a KICK whose lists don't pair up is refused" {
+  expect decoded([":ann KICK #a,#b {each("cy", "cy,di,eve")}"]) fails :unpaired_kick
 }
 
 // Which conversation a line goes in.
@@ -236,13 +240,13 @@ test "a person is followed through a nick change, past a replay and a stranger's
 
 // Replayed history.
 
-type Deed = join | speak | part | kick | rename | quit
-data Happening { is_by_ann: Bool, deed: Deed, is_in_a: Bool, is_replayed: Bool }
+type Act = join | speak | part | kick | rename | quit
+data Happening { is_by_ann: Bool, act: Act, is_in_a: Bool, is_replayed: Bool }
 
 fn Happening.lines(self) -> List<Text> {
   (nick, other) = if @is_by_ann { ("ann", "bob") } else { ("bob", "ann") }
   channel = if @is_in_a { "#a" } else { "#b" }
-  line = match @deed {
+  line = match @act {
     :join => ":{nick} JOIN {channel}"
     :speak => ":{nick} PRIVMSG {channel} :hi"
     :part => ":{nick} PART {channel}"
