@@ -5,7 +5,7 @@ import ./message { Message }
 const concat_tag = "draft/multiline-concat"
 
 // A PRIVMSG or a NOTICE, with its target and its text.
-type Speech = Message where it.params.size >= 2
+pub type Speech = Message where it.params.size >= 2
 
 // The tags of the whole message, such as its time, come on the line that opens its batch.
 data Batch { tags: Map<Text, Text>, lines: List<Speech> = [] }
@@ -38,8 +38,8 @@ pub fn Joiner.add(edit self, take line: Message) -> List<Message> {
 }
 
 // Returns the lines of all the batches that are still open.
-pub fn Joiner.close_all(edit self) -> List<Message> {
-  var lines = List<Message>()
+pub fn Joiner.close_all(edit self) -> List<Speech> {
+  var lines = List<Speech>()
   for _, batch in @open { lines.extend(batch.lines) }
   @open.clear()
   lines

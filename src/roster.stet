@@ -1,63 +1,67 @@
-// The names that a log has shown, kept as they were spelled, since the rule that compares them can
-// change at any line.
+// The names that a log has shown, each with a value. They're kept as they were spelled, since the
+// rule that compares them can change at any line.
 import ./message { Raw }
 import ./names { CaseMapping, Key }
 
-pub type Roster {
-  added: List<Raw> = [],              // In order, with those that have since been removed.
-  positions: Map<Raw, Size> = Map(),  // Where each name that's still here is in `added`.
+// A name's position in its roster, which no change of rule can alter.
+pub type Id = Size
+
+pub data Member<T> { name: Raw, value: T }
+
+pub type Roster<T> {
+  members: List<Member<T>> = [],  // In order, with those that have since been removed.
+  ids: Map<Raw, Id> = Map(),      // Of the names that are still here.
   indexes: Map<CaseMapping, Index> = Map(),
 }
 
-// The first `size` positions, by one rule's keys. Each rule has its own index, which catches up
+// The first `size` members, by one rule's keys. Each rule has its own index, which catches up
 // when it's used, so a log that keeps changing the rule is no slower to read.
-type Index { size: Size = 0, by_key: Map<Key, Deque<Size>> = Map() }
+type Index { size: Size = 0, by_key: Map<Key, Deque<Id>> = Map() }
 
-pub fn Roster.new() -> Roster { Roster {} }
+pub fn Roster.new() -> Roster<T> { Roster {} }
 
-// Returns the known name that's spelled as one of these, or else the earliest that the rule takes
+// Finds the known name that's spelled as one of these, or else the earliest that the rule takes
 // for one of them.
-pub fn Roster.find(edit self, spellings: [[u8]], rule: CaseMapping) -> Raw? {
+pub fn Roster.find(edit self, spellings: [[u8]], rule: CaseMapping) -> Id? {
   for spelling in spellings {
-    if @positions.has(spelling) { return spelling }
+    if @ids.get(spelling) is some(id) { return id }
   }
 
-  earliest = try spellings.filter_map(spelling => @earliest_match(spelling, rule)).min()
-  name_at(@added, earliest)
+  spellings.filter_map(spelling => @earliest_match(spelling, rule)).min()
 }
 
-// Like `find`, but a name that isn't known is added.
-pub fn Roster.enter(edit self, name: [u8], rule: CaseMapping) -> Raw {
-  if @find([name], rule) is some(known) { return known }
-
-  @add(name)
-  name
+pub fn Roster.add(edit self, name: [u8], take value: T) -> Id {
+  id = @members.size
+  @ids[name] = id
+  @members.push(Member { name, value })
+  id
 }
 
-pub fn Roster.add(edit self, spelling: [u8]) {
-  @positions[spelling] = @added.size
-  @added.push(spelling)
-}
+// Frees the name, so that it's no longer found.
+pub fn Roster.remove(edit self, id: Id) { _ = @ids.swap_remove(member_at(@members, id).name) }
 
-pub fn Roster.remove(edit self, spelling: [u8]) { _ = @positions.swap_remove(spelling) }
+pub fn Roster.value(self, id: Id) -> edit T { member_at(edit @members, id).value }
 
-fn Roster.earliest_match(edit self, name: [u8], rule: CaseMapping) -> Size? {
+// Returns every name that was ever added, in order.
+pub fn Roster.into_members(take self) -> List<Member<T>> { @members }
+
+fn Roster.earliest_match(edit self, name: [u8], rule: CaseMapping) -> Id? {
   edit index = @indexes.get_or_insert(rule, Index {})
-  for position in index.size..@added.size {
-    index.by_key.get_or_insert(rule.key(@added[position]), Deque()).push_back(position)
+  for id in index.size..@members.size {
+    index.by_key.get_or_insert(rule.key(@members[id].name), Deque()).push_back(id)
   }
 
-  index.size = @added.size
+  index.size = @members.size
 
   edit matches = index.by_key.get(rule.key(name)) else return none
-  while matches.first() is some(position) {
-    if @positions.get(name_at(@added, position)) == position { return position }
+  while matches.first() is some(id) {
+    if @ids.get(member_at(@members, id).name) == id { return id }
     matches.pop_front()  // That name has been removed.
   }
 
   none
 }
 
-fn name_at(added: [Raw], position: Size) -> [u8] {
-  added.get(position) else panic("an index holds only positions of names that were added")
+fn member_at<T>(members: [Member<T>], id: Id) -> edit Member<T> {
+  members.get(id) else panic("an Id comes from its own roster")
 }

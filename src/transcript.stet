@@ -4,7 +4,7 @@ import ./charset { to_text }
 import ./message { Message, Raw }
 import ./multiline { Joiner }
 import ./names { CaseMapping }
-import ./roster { Roster }
+import ./roster { Id, Roster }
 import ./session { Session }
 import ./wording { Deed }
 
@@ -12,13 +12,12 @@ pub type Transcript {
   shows_tags: Bool,
   session: Session = Session.new(),
   joiner: Joiner = Joiner.new(),
-  titles: Roster = Roster.new(),
-  nicks: Roster = Roster.new(),
-  // These two have each name as its roster spells it, which no change of rule can alter.
-  conversations: Map<Raw, List<Text>> = Map(),
-  // The conversations that each nick was last seen in, live. A QUIT or a NICK doesn't name any.
-  whereabouts: Map<Raw, Set<Raw>> = Map(),
+  conversations: Roster<List<Text>> = Roster.new(),  // Each title, and its entries.
+  nicks: Roster<Whereabouts> = Roster.new(),
 }
+
+// The conversations that a nick has been seen in, live, and hasn't left.
+type Whereabouts = Set<Id>
 
 pub type Undecodable = missing_parameter | unpaired_kick
 
@@ -33,9 +32,7 @@ pub fn Transcript.add(edit self, take line: Message) {
 
 // A batch that's still open will never close now.
 fn Transcript.end_connection(edit self) {
-  for line in @joiner.close_all() {
-    @add_whole(line) catch Undecodable(_) { panic("a batch holds only lines that have their text") }
-  }
+  for line in @joiner.close_all() { @add_speech(line, line.params[0], line.params[1]) }
 }
 
 // The conversations in the order that they began, a line at a time.
@@ -47,10 +44,10 @@ pub fn Transcript.finish(take self) -> List<Text> {
   @end_connection()
 
   var lines = List<Text>()
-  for title, edit entries in @conversations {
+  for conversation in take @conversations.into_members() {
     if not lines.is_empty() { lines.push("") }
-    lines.push(wording.heading(title))
-    lines.append(replace(edit entries, []))
+    lines.push(wording.heading(conversation.name))
+    lines.append(conversation.value)
   }
 
   for edit line in lines { line = printf.replace_control_chars(line) }
@@ -87,18 +84,23 @@ fn Transcript.add_speech(edit self, line: Message, targets: [u8], text: [u8]) {
   for target in targets.split(',') {
     channel = @session.rules.channel_of(target)
     audience = if channel is some(name) and name != target { target } else { none }
-    title = if channel is some(name) { copy name } else { @private_title(line, target) }
-    @record(title, line, wording.describe_speech(line.command, speaker, audience, text))
+    conversation = if channel is some(name) {
+      @titled(copy name)
+    } else {
+      @private_conversation(line, target)
+    }
+
+    @record(conversation, line, wording.describe_speech(line.command, speaker, audience, text))
   }
 }
 
 fn Transcript.add_to(edit self, title: [u8], line: Message, deed: Deed) {
-  @record(title, line, wording.describe_deed(@speaker(line), deed))
+  @record(@titled(title), line, wording.describe_deed(@speaker(line), deed))
 }
 
 fn Transcript.add_to_each(edit self, channels: [u8], line: Message, deed: Deed) {
   description = wording.describe_deed(@speaker(line), deed)
-  for channel in channels.split(',') { @record(channel, line, description) }
+  for channel in channels.split(',') { @record(@titled(channel), line, description) }
 }
 
 fn Transcript.add_part(edit self, line: Message, channels: [u8], reason: [u8]?) {
@@ -127,41 +129,46 @@ fn pair_up(channel_list: [u8], nick_list: [u8]) -> List<([u8], [u8])> {
 }
 
 fn Transcript.add_nick_change(edit self, line: Message, nick: [u8]) {
-  known = @nicks.find([@speaker(line)], @rule()) else return
-  previous_holder = @nicks.find([nick], @rule())
-  places = @add_departure(known, line, :change_nick(nick))
+  person = @find_nick(@speaker(line)) else return
+  previous_holder = @find_nick(nick)
+  whereabouts = @free_nick(person)
+  @show_in_all(whereabouts, line, :change_nick(nick))
   if previous_holder is some(holder) { _ = @free_nick(holder) }
-  @nicks.add(nick)
-  @whereabouts[nick] = places
+  _ = @nicks.add(nick, whereabouts)
 }
 
 fn Transcript.add_quit(edit self, line: Message, reason: [u8]?) {
-  known = @nicks.find([@speaker(line)], @rule()) else return
-  _ = @add_departure(known, line, :quit(reason))
+  person = @find_nick(@speaker(line)) else return
+  @show_in_all(@free_nick(person), line, :quit(reason))
 }
 
-// Shows the deed wherever the nick has been seen, frees the nick, and returns those conversations.
-fn Transcript.add_departure(edit self, known: [u8], line: Message, deed: Deed) -> Set<Raw> {
-  places = @free_nick(known) else panic("each known nick has whereabouts")
+// Adds an entry, and counts its speaker as seen there unless it's replayed.
+fn Transcript.record(edit self, conversation: Id, line: Message, description: Str) {
+  @conversations.value(conversation).push(wording.entry(line, description, @shows_tags))
+  if @session.is_history(line) { return }
+
+  speaker = @speaker(line)
+  person = @find_nick(speaker) else @nicks.add(speaker, Set())
+  @nicks.value(person).add(conversation)
+}
+
+// Unlike `record`, this counts nobody as seen.
+fn Transcript.show_in_all(edit self, whereabouts: Whereabouts, line: Message, deed: Deed) {
   entry = wording.entry(line, wording.describe_deed(@speaker(line), deed), @shows_tags)
-  for place in places {
-    edit entries = @conversations.get(place) else panic("a conversation is never removed")
-    entries.push(entry)
-  }
-
-  places
+  for conversation in whereabouts { @conversations.value(conversation).push(entry) }
 }
 
-// Returns the conversations that the nick was in.
-fn Transcript.free_nick(edit self, known: [u8]) -> Set<Raw>? {
-  @nicks.remove(known)
-  @whereabouts.swap_remove(known)
+fn Transcript.find_nick(edit self, nick: [u8]) -> Id? { @nicks.find([nick], @rule()) }
+
+fn Transcript.free_nick(edit self, person: Id) -> Whereabouts {
+  @nicks.remove(person)
+  replace(edit @nicks.value(person), Set())
 }
 
-fn Transcript.note_absence(edit self, nick: [u8], title: [u8]) {
-  place = @titles.find([title], @rule()) else return
-  known = @nicks.find([nick], @rule()) else return
-  if edit @whereabouts.get(known) is some(places) { _ = places.swap_remove(place) }
+fn Transcript.note_absence(edit self, nick: [u8], channel: [u8]) {
+  conversation = @conversations.find([channel], @rule()) else return
+  person = @find_nick(nick) else return
+  _ = @nicks.value(person).swap_remove(conversation)
 }
 
 // A line with no source is the bot's own, as the encoder writes it, unless it's a server's
@@ -175,11 +182,16 @@ fn is_before_registration(line: Message) -> Bool {
   line.command == "NOTICE" and line.params.first() is some("*" | "AUTH")
 }
 
+// The conversation that has this title, which begins now if it's new.
+fn Transcript.titled(edit self, title: [u8]) -> Id {
+  @conversations.find([title], @rule()) else @conversations.add(title, [])
+}
+
 // A private conversation is named for the other party, or for both if neither is known as the bot.
-fn Transcript.private_title(edit self, line: Message, target: [u8]) -> Raw {
+fn Transcript.private_conversation(edit self, line: Message, target: [u8]) -> Id {
   speaker = @speaker(line)
-  if is_before_registration(line) or @session.is_bot(target) { return speaker }
-  if line.source is none or @session.is_bot(speaker) { return target }
+  if is_before_registration(line) or @session.is_bot(target) { return @titled(speaker) }
+  if line.source is none or @session.is_bot(speaker) { return @titled(target) }
 
   // They go in the order of their names as shown, and either may be the speaker.
   rule = @rule()
@@ -188,16 +200,8 @@ fn Transcript.private_title(edit self, line: Message, target: [u8]) -> Raw {
   title = parties.join(" and ")
 
   // An earlier rule may have sorted them the other way.
-  @titles.find([title, parties.reversed().join(" and ")], rule) else title
+  @conversations.find([title, parties.reversed().join(" and ")], rule)
+    else @conversations.add(title, [])
 }
 
 fn Transcript.rule(self) -> CaseMapping { @session.rules.name_rule() }
-
-fn Transcript.record(edit self, title: [u8], line: Message, description: Str) {
-  place = @titles.enter(title, @rule())
-  entry = wording.entry(line, description, @shows_tags)
-  @conversations.get_or_insert(place, []).push(entry)
-  if not @session.is_history(line) {
-    @whereabouts.get_or_insert(@nicks.enter(@speaker(line), @rule()), Set()).add(place)
-  }
-}
