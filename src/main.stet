@@ -8,9 +8,11 @@ import streams
 import system
 import tasks
 import ./encoding { Announcement, Line }
+import ./input { CutShort, InputLine }
 import ./message
-import ./outbox { Outbox, Report }
+import ./outbox { Outbox }
 import ./pace { Instant, Pace }
+import ./reports { Report, warn }
 import ./server { Rules }
 import ./session { Bot, Session }
 import ./status
@@ -45,16 +47,9 @@ const some_skipped: u8 = 1
 const cannot_run: u8 = 2
 
 const read_size = 64 * 1024
-const byte_order_mark = "\u{feff}"
 const json_spaces = ascii_set(" \t\r")
-const not_a_message = "ignored a line that isn't an IRC message"
 
 data NoWelcome {}
-data CutShort { file: Text, line_number: Int }
-
-fn warn(file: Str, line_number: Int, problem: Str) {
-  Log.line("linebudget: {system.unquoted_line("{file}:{line_number}: {problem}")}")
-}
 
 // These lines hold other people's words, which mustn't be able to control a terminal.
 fn print_lines(lines: [Text]) {
@@ -67,51 +62,12 @@ fn print_lines(lines: [Text]) {
   io.with_stdout(add => for line in lines { add("{line}\n") })
 }
 
-// Passes each line that isn't blank to `handle`, with its number and whether it had an ending.
-fn each_line<E>(path: Path?, handle: fn(Int, [u8], Bool) fails E | io.Error) {
-  var input = io.reader_or_stdin(path), line_number = 0
-  loop {
-    start = input.position()
-    raw = input.read_until('\n') else return
-    has_ending = input.position() - start > raw.size
-    line_number += 1
-
-    if content_of(raw, line_number) is some(line) { handle(line_number, line, has_ending) }
-  }
-}
-
-// Takes a line without its LF, and returns none if it's blank.
-fn content_of(raw: [u8], line_number: Int) -> [u8]? {
-  unmarked = if line_number == 1 { raw.strip_prefix(byte_order_mark) else raw } else { raw }
-  line = unmarked.trim_end_chars("\r")  // A log that's saved in text mode may have two.
-  if line.trim().is_empty() { none } else { line }
-}
-
-fn learn_line(edit learned: Session, file: Str, line_number: Int, line: [u8], has_ending: Bool) {
-  parsed = message.parse(line) catch message.NotAMessage {} {
-    return warn(file, line_number, not_a_message)
-  }
-
-  // The bot may still be writing this line.
-  if not has_ending and learned.would_learn_from(parsed) { fail CutShort { file, line_number } }
-
-  for token in learned.learn(parsed) {
-    warn(file, line_number, "ignored {token}, whose value isn't understood")
-  }
-}
-
 // Returns the bot and the server's rules as they are at the end of the session.
 fn read_session(file: cli.FileOrDash) -> (Bot, Rules) {
   var learned = Session.new()
-  each_line(file.path(), (line_number, line, has_ending) => {
-    learn_line(edit learned, file.text(), line_number, line, has_ending)
-  })
-
+  input.each_line(file.path(), line => input.learn_line(edit learned, file.text(), line))
   (learned.bot else fail NoWelcome {}, learned.rules)
 }
-
-// To the JSON reader, every entry is on line 1.
-fn json_reason(error: json.Error) -> Text { "{error}".replace_first("line 1: ", "") }
 
 fn send(lines: [Line]) {
   claim if succeeds { io.printed() == lines.flat_map(line => line.wire().bytes) }
@@ -134,15 +90,15 @@ fn encode_queue(session_file: cli.FileOrDash, queue: cli.FileOrDash?) -> u8 {
 
   (bot, rules) = read_session(session_file)
   var exit_code: u8 = 0
-  each_line(queue_path, (line_number, entry, _) => {
-    lines = encoding.encode(json.decode_strict<Announcement>(entry), bot, rules) catch e {
+  input.each_line(queue_path, entry => {
+    lines = encoding.encode(json.decode_strict<Announcement>(entry.content), bot, rules) catch e {
       reason = match e {
-        json.Error(error) => json_reason(error)
+        json.Error(error) => input.json_reason(error)
         encoding.Refusal(refusal) => refusal.reason()
       }
 
       exit_code = some_skipped
-      return warn(queue?.text() else "-", line_number, "not sent: {reason}")
+      return Report { line_number: entry.number, reason }.warn(queue?.text() else "-")
     }
 
     send(lines)
@@ -182,8 +138,8 @@ fn Live.send_all(edit self) {
     }
 
     while lines.next_from_buffer(edit unread, has_ended) catch _ { panic("lines have no limit") } {
-      line = content_of(lines.line(), lines.number) else continue
-      @take_in(lines.number, line, has_ending: lines.line_with_ending().ends_with("\n"))
+      has_ending = lines.line_with_ending().ends_with("\n")
+      @take_in(InputLine.of(lines.number, lines.line(), has_ending) else continue)
       _ = @send_due()
     }
 
@@ -194,16 +150,14 @@ fn Live.send_all(edit self) {
   while @send_due() is some(time) { _ = tasks.sleep(time) }
 }
 
-fn Live.take_in(edit self, line_number: Int, line: [u8], has_ending: Bool) {
-  if not is_announcement(line) {
-    return learn_line(edit @learned, "-", line_number, line, has_ending)
+fn Live.take_in(edit self, line: InputLine) {
+  if not is_announcement(line.content) { return input.learn_line(edit @learned, "-", line) }
+
+  announcement = json.decode_strict<Announcement>(line.content) catch error {
+    return @outbox.add_refused(line.number, input.json_reason(error))
   }
 
-  announcement = json.decode_strict<Announcement>(line) catch error {
-    return @outbox.add_refused(line_number, json_reason(error))
-  }
-
-  @outbox.add(line_number, announcement)
+  @outbox.add(line.number, announcement)
 }
 
 // This passes over all that the JSON reader might, so no announcement is taken for a server's line.
@@ -211,7 +165,7 @@ fn is_announcement(line: [u8]) -> Bool {
   var rest = line
   loop {
     rest = rest.trim_start_chars(json_spaces)
-    rest = rest.strip_prefix(byte_order_mark) else return rest.starts_with(`{`)
+    rest = rest.strip_prefix(input.byte_order_mark) else return rest.starts_with(`{`)
   }
 }
 
@@ -246,17 +200,17 @@ fn Live.give_up(edit self, reason: Str) {
 
 fn Live.report(edit self, report: Report) {
   @exit_code = some_skipped
-  warn("-", report.line_number, report.problem())
+  report.warn("-")
 }
 
 fn decode_log(log: cli.FileOrDash?, options: DecodeOptions) -> u8 {
   claim never uses Stdout except [print_lines]
 
   var conversations = Transcript.new(options.tags), exit_code: u8 = 0
-  each_line(log?.path(), (line_number, line, _) => {
-    conversations.add(message.parse(line)) catch _ {
+  input.each_line(log?.path(), line => {
+    conversations.add(message.parse(line.content)) catch _ {
       exit_code = some_skipped
-      warn(log?.text() else "-", line_number, not_a_message)
+      warn(log?.text() else "-", line.number, input.not_a_message)
     }
   })
 

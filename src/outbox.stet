@@ -1,6 +1,7 @@
 // The announcements that wait beside a live bot, and what to do next about them.
 import ./encoding { Announcement, Delivery, Line, Refusal }
 import ./pace { Instant, Pace }
+import ./reports { Report }
 import ./server { Rules }
 import ./session { Bot, Session }
 
@@ -12,13 +13,6 @@ pub type Outbox {
 
 type Entry { line_number: Int, work: Work, is_started: Bool = false }
 type Work = deliver(Delivery) | refuse(Text)
-
-// An announcement that won't reach everyone.
-pub data Report { line_number: Int, is_partly_sent: Bool, reason: Text }
-
-pub fn Report.problem(self) -> Text {
-  "{if @is_partly_sent { "partly sent" } else { "not sent" }}: {@reason}"
-}
 
 pub type Step = print(Line) | report(Report) | wait(Duration) | wait_for_input
 
