@@ -1,17 +1,14 @@
-// The command line, and all of the program's input and output.
+// The command line, and the commands that read their input to its end. `live` has its own module.
 must only panic explicitly
 
 import cli
 import io
 import json
-import streams
-import system
-import tasks
 import ./encoding { Announcement, Line }
-import ./input { CutShort, InputLine }
+import ./input { CutShort }
+import ./live
 import ./message
-import ./outbox { Outbox }
-import ./pace { Instant, Pace }
+import ./pace { Pace }
 import ./reports { Report, warn }
 import ./server { Rules }
 import ./session { Bot, Session }
@@ -45,9 +42,6 @@ LiveOptions is cli.Cli { burst as "--burst N", interval as "--interval MS" }
 
 const some_skipped: u8 = 1
 const cannot_run: u8 = 2
-
-const read_size = 64 * 1024
-const json_spaces = ascii_set(" \t\r")
 
 data NoWelcome {}
 
@@ -107,100 +101,11 @@ fn encode_queue(session_file: cli.FileOrDash, queue: cli.FileOrDash?) -> u8 {
   exit_code
 }
 
-// The state of the live command.
-type Live { outbox: Outbox, learned: Session = Session.new(), exit_code: u8 = 0 }
-
 fn run_live(options: LiveOptions) -> u8 {
-  claim never uses Stdout except [send_now]
-  claim never uses send_now except [Live.send_due]
+  claim never uses Stdout except [live.run]
 
-  var live = Live { outbox: Outbox.new(Pace.new(options.burst, options.interval)) }
-  live.send_all() catch e {
-    live.give_up("the command had to stop")
-    fail e
-  }
-
-  live.give_up("the input ended while waiting for the server")
-  live.exit_code
-}
-
-// Returns once the input has ended, and nothing more can be sent.
-fn Live.send_all(edit self) {
-  var lines = streams.LineReader.new(system.no_limit), unread = List<u8>(), has_ended = false
-  var delay: Duration? = none
-  while not has_ended {
-    match tasks.limit_waits(delay else forever, () => Stdin.read(read_size)) {
-      :ok(bytes) => unread.append(bytes)
-      :closed => has_ended = true
-      :timed_out | :canceled => {}
-      :failed(reason) => fail io.Error { path: "standard input", reason }
-      :malformed => fail io.Error { path: "standard input", reason: :other }
-    }
-
-    while lines.next_from_buffer(edit unread, has_ended) catch _ { panic("lines have no limit") } {
-      has_ending = lines.line_with_ending().ends_with("\n")
-      @take_in(InputLine.of(lines.number, lines.line(), has_ending) else continue)
-      _ = @send_due()
-    }
-
-    delay = @send_due()
-  }
-
-  @outbox.end_input()
-  while @send_due() is some(time) { _ = tasks.sleep(time) }
-}
-
-fn Live.take_in(edit self, line: InputLine) {
-  if not is_announcement(line.content) { return input.learn_line(edit @learned, "-", line) }
-
-  announcement = json.decode_strict<Announcement>(line.content) catch error {
-    return @outbox.add_refused(line.number, input.json_reason(error))
-  }
-
-  @outbox.add(line.number, announcement)
-}
-
-// This passes over all that the JSON reader might, so no announcement is taken for a server's line.
-fn is_announcement(line: [u8]) -> Bool {
-  var rest = line
-  loop {
-    rest = rest.trim_start_chars(json_spaces)
-    rest = rest.strip_prefix(input.byte_order_mark) else return rest.starts_with(`{`)
-  }
-}
-
-// Prints all that may go now. If a line is waiting only for the pace, returns how long it has to.
-fn Live.send_due(edit self) -> Duration? {
-  // All that's printed is what the outbox has just let go, for all that's been learned so far.
-  claim before send_now(line) { last Outbox.next returned :print(due) and due == line }
-  claim before Outbox.next(_, known, _) { identical(known, old @learned) }
-
-  loop {
-    match @outbox.next(@learned, Instant(Clock.monotonic_micros())) {
-      :print(line) => {
-        send_now(line)
-        @outbox.count_printed(Instant(Clock.monotonic_micros()))
-      }
-      :report(report) => @report(report)
-      :wait(time) => return time
-      :wait_for_input => return none
-    }
-  }
-}
-
-fn send_now(line: Line) {
-  claim if succeeds { io.printed() == line.wire().bytes }
-
-  io.write_stdout(line.wire())
-}
-
-fn Live.give_up(edit self, reason: Str) {
-  for report in @outbox.give_up(reason) { @report(report) }
-}
-
-fn Live.report(edit self, report: Report) {
-  @exit_code = some_skipped
-  report.warn("-")
+  is_all_sent = live.run(Pace.new(options.burst, options.interval))
+  if is_all_sent { 0 } else { some_skipped }
 }
 
 fn decode_log(log: cli.FileOrDash?, options: DecodeOptions) -> u8 {
