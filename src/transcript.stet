@@ -55,28 +55,28 @@ pub fn Transcript.finish(take self) -> List<Text> {
 }
 
 fn Transcript.add_whole(edit self, line: Message) {
-  match (line.command[..], line.params[..]) {
-    ("PRIVMSG" | "NOTICE", [targets, text, ..]) => @add_speech(line, targets, text)
-    ("JOIN", [channels, ..]) => @add_to_each(channels, line, :join)
-    ("TOPIC", [channels, topic, ..]) => @add_to_each(channels, line, :set_topic(topic))
-    ("PART", [channels, ..]) => @add_part(line, channels, reason: line.params.get(1))
-    ("KICK", [channels, nicks, ..]) => @add_kicks(line, channels, nicks, reason: line.params.get(2))
+  match line.command {
+    "PRIVMSG" | "NOTICE" => @add_speech(line, targets: param(line, 0), text: param(line, 1))
+    "JOIN" => @add_to_each(param(line, 0), line, :join)
+    "TOPIC" => @add_to_each(param(line, 0), line, :set_topic(param(line, 1)))
+    "PART" => @add_part(line, channels: param(line, 0))
+    "KICK" => @add_kicks(line, channels: param(line, 0), nicks: param(line, 1))
 
     // These two name no conversation. A replay of one belongs to that of its history alone.
-    ("NICK", [nick, ..]) if @session.replayed_from(line) is some(title) => {
-      @add_to(title, line, :change_nick(nick))
+    "NICK" => match @session.replayed_from(line) {
+      some(title) => @add_to(title, line, :change_nick(param(line, 0)))
+      none => @add_nick_change(line, nick: param(line, 0))
     }
-    ("QUIT", params) if @session.replayed_from(line) is some(title) => {
-      @add_to(title, line, :quit(params.first()))
-    }
-    ("NICK", [nick, ..]) => @add_nick_change(line, nick)
-    ("QUIT", params) => @add_quit(line, reason: params.first())
-
-    ("PRIVMSG" | "NOTICE" | "JOIN" | "TOPIC" | "PART" | "KICK" | "NICK", _) => {
-      fail Undecodable.missing_parameter
+    "QUIT" => match @session.replayed_from(line) {
+      some(title) => @add_to(title, line, :quit(reason: line.params.first()))
+      none => @add_quit(line)
     }
     else => {}
   }
+}
+
+fn param(line: Message, at: Size) -> [u8] {
+  line.params.get(at) else fail Undecodable.missing_parameter
 }
 
 fn Transcript.add_speech(edit self, line: Message, targets: [u8], text: [u8]) {
@@ -103,16 +103,17 @@ fn Transcript.add_to_each(edit self, channels: [u8], line: Message, deed: Deed) 
   for channel in channels.split(',') { @record(@titled(channel), line, description) }
 }
 
-fn Transcript.add_part(edit self, line: Message, channels: [u8], reason: [u8]?) {
-  @add_to_each(channels, line, :part(reason))
+fn Transcript.add_part(edit self, line: Message, channels: [u8]) {
+  @add_to_each(channels, line, :part(reason: line.params.get(1)))
   if @session.is_history(line) { return }
 
   leaver = @speaker(line)
   for channel in channels.split(',') { @note_absence(leaver, channel) }
 }
 
-fn Transcript.add_kicks(edit self, line: Message, channels: [u8], nicks: [u8], reason: [u8]?) {
+fn Transcript.add_kicks(edit self, line: Message, channels: [u8], nicks: [u8]) {
   kicks = pair_up(channels, nicks)
+  reason = line.params.get(2)
   for (channel, nick) in kicks { @add_to(channel, line, :kick(nick, reason)) }
   if @session.is_history(line) { return }
 
@@ -137,9 +138,9 @@ fn Transcript.add_nick_change(edit self, line: Message, nick: [u8]) {
   _ = @nicks.add(nick, whereabouts)
 }
 
-fn Transcript.add_quit(edit self, line: Message, reason: [u8]?) {
+fn Transcript.add_quit(edit self, line: Message) {
   person = @find_nick(@speaker(line)) else return
-  @show_in_all(@free_nick(person), line, :quit(reason))
+  @show_in_all(@free_nick(person), line, :quit(reason: line.params.first()))
 }
 
 // Adds an entry, and counts its speaker as seen there unless it's replayed.
