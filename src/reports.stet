@@ -5,7 +5,7 @@ import system
 pub data Report { line_number: Int, is_partly_sent: Bool = false, reason: Text }
 
 pub fn Report.problem(self) -> Text {
-  "{if @is_partly_sent { "partly sent" } else { "not sent" }}: {@reason}"
+  if @is_partly_sent { "partly sent: {@reason}" } else { "not sent: {@reason}" }
 }
 
 pub fn Report.warn(self, file: Str) { warn(file, @line_number, @problem()) }

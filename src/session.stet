@@ -61,12 +61,6 @@ pub fn Session.learn(edit self, line: Message) -> List<Text> {
   match (line.command[..], line.params[..]) {
     ("001", params) => @start_connection(params)
     ("005", params) => return @learn_rules(params)
-    ("376" | "422", _) if @stage is :greeting => @stage = :ready
-    ("ERROR", _) => @end_connection()
-    ("NICK", [nick, ..]) if is_own => @set_nick(nick)
-    ("CHGHOST", [user, host, ..]) if is_own => @set_address(user, host)
-    // User mode x hides or shows the host, and not every server says what the new one is.
-    ("MODE", [target, modes, ..]) if @is_bot(target) and modes.has('x') => @forget_host()
     ("396", [nick, shown, ..]) => {
       @hold_early_address(line)
       changed = replies.parse_host_change(nick, shown)
@@ -76,6 +70,12 @@ pub fn Session.learn(edit self, line: Message) -> List<Text> {
       if line.command == "900" { @hold_early_address(line) }
       @learn_from_reply(addresses)
     }
+    ("376" | "422", _) if @stage is :greeting => @stage = :ready
+    ("ERROR", _) => @end_connection()
+    ("NICK", [nick, ..]) if is_own => @set_nick(nick)
+    ("CHGHOST", [user, host, ..]) if is_own => @set_address(user, host)
+    // User mode x hides or shows the host, and not every server says what the new one is.
+    ("MODE", [target, modes, ..]) if @is_bot(target) and modes.has('x') => @forget_host()
     else => {}
   }
 

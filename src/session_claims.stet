@@ -73,13 +73,16 @@ pub proof fn a_reply_only_adds_doubt(earlier: Session, line: Message) {
 
 // A line that can only cast doubt never leaves less room for the prefix.
 pub proof fn doubt_never_takes_room_away(earlier: Session, line: Message) {
-  claim if line.command is "PRIVMSG" | "NOTICE" | "TAGMSG" | "BATCH"
-      or replies.addresses(line) is not none {
+  require line.command is "PRIVMSG" | "NOTICE" | "TAGMSG" | "BATCH"
+    or replies.addresses(line) is not none
+  claim if earlier.bot is some(was) {
     later = earlier.after(line)
-    if earlier.bot is some(was) {
-      later.bot is some(now) and prefix_size(now, later.rules) >= prefix_size(was, later.rules)
-    }
+    later.bot is some(now) and prefix_size(now, later.rules) >= prefix_size(was, later.rules)
   }
+
+  // The rules stay, and an unknown part has at least the room that it had when it was known.
+  only_a_greeting_changes_the_rules(earlier, line)
+  prove only_adds_doubt(earlier.bot, earlier.after(line).bot)
 }
 
 pub proof fn history_teaches_nothing(earlier: Session, line: Message) {
