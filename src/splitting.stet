@@ -70,6 +70,7 @@ pub fn Script.split(self, room: Int) -> List<Text> {
   var parts = List<Text>(), place = @start()
   while not @is_end(place) {
     invariant @has(place) and @is_shown_up_to(parts, place)
+    decreases @text.size - place.at
 
     spec before = @unread(place)
     if @next_visible(edit place, room) is some(part) {
@@ -138,6 +139,7 @@ fn Script.next_visible(self, edit place: Place, room: Int) -> Text? {
   claim if succeeds and result is some(part) { 1 <= part.size <= room and reading.is_inert(part) }
   claim if succeeds and result is some(part) { reading.stay_apart(@label.text, part) }
   claim if room >= ample_room { succeeds }
+  claim if succeeds and not @is_end(old place) { place.at > (old place).at }
 
   // Only blanks are passed over.
   claim if succeeds {
