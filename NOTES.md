@@ -20,29 +20,27 @@ None.
 10. A change in the rule for names never starts a second conversation under the same title.
 
 ## Other rules
+These are the rules that neither SPEC.md nor README.md gives.
+
 **Learning from a session**
 - The bot's nick comes from 001 and its own NICK. Its user name and host come from a whole
   `nick!user@host` at the end of 001, the prefix of its own lines other than messages and BATCH
   lines, 396 and CHGHOST. The latest counts.
-- A message (PRIVMSG, NOTICE or TAGMSG) with the bot's nick may be old, even outside a batch, and so
-  may a BATCH line, opening or closing. If it shows another user name or host than the known one,
-  that part becomes unknown.
-- The same goes for a reply about the bot: WHOIS (311), WHO (352), login (900) or USERHOST (302). It
-  never makes a part known, since some servers show the bot its hidden host. One that lacks a field
-  changes nothing. A part that's there but is empty or has a space is passed over, as in a message.
+- A message (PRIVMSG, NOTICE or TAGMSG) or a BATCH line with the bot's nick may be old, and a reply
+  about the bot (311, 352, 900 or 302) may show its hidden host. So these never make a part known,
+  and make one unknown if they show another value. A value that's empty or has a space is passed
+  over, and so is a whole reply that lacks a field.
 - A new user name or host that's empty or has a space makes that part unknown. A NICK to such a
   name is ignored, and a 001 with one leaves the bot unwelcomed.
 - A change to the bot's user mode `x` makes its host unknown until a later line shows it.
 - A known user name or host takes just its own size. An unknown one takes the server's limit, or the
   size of the longest that's been shown for the bot since the latest welcome, if that's more. That
   covers the welcome's address, the prefix of any of its own lines, 396, CHGHOST and those replies,
-  but not a value that's empty or has a space. `status` counts that room in `prefix`.
-- Replayed history (a chathistory or ZNC playback batch) teaches nothing about the bot or the
-  server.
-- Each 001 starts a new connection, and all that was learned is forgotten.
-- A 396 or 900 that comes before the first welcome, or after an `ERROR`, counts for the next
-  welcome, as a reply about the bot just after it, whatever nick it names. An `ERROR` in between
-  discards it. A 001 that leaves the bot unwelcomed isn't that welcome, and doesn't end the wait.
+  but not a value that's empty or has a space.
+- Each 001 starts a new connection, and all that was learned is forgotten, but for a 396 or 900 that
+  came before the first welcome or since the latest `ERROR`. That counts as a reply about the bot
+  just after the welcome, whatever nick it names. A 001 that leaves the bot unwelcomed isn't that
+  welcome, and doesn't end the wait.
 - Unless 005 says otherwise, a line has 512 bytes and one recipient, names compare by `rfc1459`, a
   user name has up to 10 bytes after a `~`, and a host up to 64.
 - TARGMAX overrides MAXTARGETS, and UTF8MAPPING overrides CASEMAPPING.
@@ -52,63 +50,56 @@ None.
   with one is never the same as its UTF-8 spelling, so `decode` may give two conversations the same
   title. Under `rfc8265`, such a byte still matches its own other case in Latin-1.
 - A line ends at an LF, and any CRs just before that are part of the ending.
-- A last line with no ending counts as whole, unless it's a session's and would change what's known
-  of the bot or the server. Then the session is refused, even if only the LF is missing. A change
-  in the room that's kept for the prefix counts.
+- A session's last line, or `live`'s, can be refused as cut short even if only its LF is missing,
+  and even if all that it would change is the room that's kept for the prefix. Any other line with
+  no ending counts as whole, including an `ERROR`, a 376, a 422 or an announcement.
 
 **Encoding**
-- `encode` sends an announcement whole or not at all. It's refused if it has an unknown field, no
-  recipients, a name that can't be a parameter, nothing visible for text, or no room on a line.
-  The rest of the queue still goes out, so a caller should retry only those that were reported.
-- Repeated recipients are dropped within an announcement, and the first spelling is used.
+- An announcement is refused if it has an unknown field, no recipients, a name that can't be a
+  parameter, nothing visible for text, or no room on a line.
+- Repeated recipients are dropped within an announcement, and the first spelling is used. If a new
+  rule for names makes two recipients one, `live` drops the later spelling with no report.
 - A line's whole list of recipients counts toward the limit, though most servers relay just one.
 - A group stops growing when it would leave the text less than half of the line, unless the text
-  needs less. It always leaves at least 40 bytes.
+  needs less. It always leaves at least 40 bytes. When `live` groups the rest again, the text needs
+  the room of what's left, with the codes that reopen its formatting.
 - A line breaks after a space, which stays on that line. A word that's longer than a line is cut
-  between graphemes, or between characters if one grapheme is too long. A code is never cut.
-- CR and LF in the text start a new line, and formatting carries over. NUL and the CTCP byte (0x01)
-  become U+FFFD.
+  between graphemes, or between characters if one grapheme is too long.
+- CR and LF in the text start a new line, and formatting carries over.
 - A line that would have only spaces and codes isn't sent, unless a space can be seen: it has a
-  background color, or is reversed, underlined or struck through.
+  background color, or is reversed, underlined or struck through. So a recipient has the whole text
+  once only what can't be seen is left.
 
 **Labels**
 - A label's bytes come off a line's room first, as those of `ACTION ` do. The rules for grouping,
   splitting and lack of room apply to what's left.
-- A reset (0x0F) follows a label that leaves formatting on, so that none carries into the text. It's
-  on every line, and counts as the label's.
-- If a label leaves none on, but ends in a color code that a line's first characters would lengthen,
-  as a digit would a bare 0x03, just that line has a reset. It counts as reopened formatting does,
-  but not toward a group's size.
+- The reset after a label that leaves formatting on is on every line, and counts as the label's. One
+  that only keeps a color code from swallowing the text is just on the lines that need it. It counts
+  as reopened formatting does, but not toward a group's size.
 - A label alone doesn't make a line worth sending, or a text worth accepting.
-- An empty label is the same as none. One that isn't a string, even `null`, is refused, and so is
-  one with a CR, an LF, a NUL or the CTCP byte.
+- An empty label is the same as none. One that isn't a string, even `null`, is refused.
 
 **Running live**
 - An announcement's turn comes when its first line could be printed, pace and all.
-- If a new rule for names makes two recipients one, the later spelling is dropped with no report.
 - A refusal that no server could change, such as bad JSON, a bad name or a bad label, waits for the
   server and for earlier announcements, but not for the pace. Once the input has ended, no refusal
   waits for the pace.
 - The rest of an announcement is dropped as soon as a change leaves it no room, even if the room
   would come back. Changes during a greeting only count once the server is ready.
-- When the rest is grouped again, the room that its text needs is that of what's left, with the
-  codes that reopen its formatting.
-- A recipient has the whole text once only what can't be seen is left.
-- A line counts toward the pace from when its write ends, so a slow reader doesn't earn a burst.
-- An unended last line is cut short just when it would be in a session. So an unended `ERROR`, 376,
-  422 or announcement counts as whole.
+- A line counts toward the pace from when its write ends, so a write that has to wait for the reader
+  doesn't earn a burst.
 - Unfinished announcements are also reported when the last line is cut short, or the input or output
-  fails. The exit code is then 2. A signal ends the command with no reports.
+  fails. The exit code is then 2.
 
 **Decoding**
 - Messages, notices, CTCP, joins, parts, kicks and topics are shown. A nick change or a quit is
   shown where that person has been seen and hasn't left. Other commands are left out.
-- A message, a join, a part or a topic is shown once for each entry in its list of targets. A KICK
-  gives a line for each nick in its list, in its one channel or in the one at the same position.
-  With any other number of channels, it can't be decoded, and none of it is shown.
-- Each name is compared with the titles and nicks seen so far, by the rule that holds at its line.
-  If several match, it's the one that's spelled the same, or else the earliest. A change of rule
-  alone moves and merges nothing. A multiline message is compared when its batch ends.
+- A line is shown once for each entry in its list of targets, even a repeated one. A KICK gives a
+  line for each nick in its list, in its one channel or in the one at the same position. With any
+  other number of channels, it can't be decoded, and none of it is shown.
+- If a name matches several titles or nicks, it's the one that's spelled the same, or else the
+  earliest. A change of rule alone moves and merges nothing. A multiline message is compared when
+  its batch ends.
 - A title or a nick is known by the spelling that it was first seen in. A quit or a nick change
   frees the old nick, and a new nick counts as first seen then, in place of the one that it matches.
 - A replayed nick change or quit is shown only in the conversation whose history it's in. Nobody
