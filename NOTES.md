@@ -37,10 +37,10 @@ These are the rules that neither SPEC.md nor README.md gives.
   size of the longest that's been shown for the bot since the latest welcome, if that's more. That
   covers the welcome's address, the prefix of any of its own lines, 396, CHGHOST and those replies,
   but not a value that's empty or has a space.
-- Each 001 starts a new connection, and all that was learned is forgotten, but for a 396 or 900 that
-  came before the first welcome or since the latest `ERROR`. That counts as a reply about the bot
-  just after the welcome, whatever nick it names. A 001 that leaves the bot unwelcomed isn't that
-  welcome, and doesn't end the wait.
+- Each 001 starts a new connection, and all that was learned is forgotten. The exception is a 396 or
+  900 from before the first welcome, or after an `ERROR`, with no further `ERROR` since. That counts
+  as a reply about the bot just after the welcome, whatever nick it names. A 001 that leaves the bot
+  unwelcomed isn't that welcome, and doesn't end the wait.
 - Unless 005 says otherwise, a line has 512 bytes and one recipient, names compare by `rfc1459`, a
   user name has up to 10 bytes after a `~`, and a host up to 64.
 - TARGMAX overrides MAXTARGETS, and UTF8MAPPING overrides CASEMAPPING.
