@@ -81,6 +81,7 @@ pub fn Script.split(self, room: Int) -> List<Text> {
     }
   }
 
+  // The parts show all that's before the place, and that's now the end.
   proof the_end_leaves_nothing(self, parts, place)
   parts
 }
@@ -153,7 +154,6 @@ fn Script.next_visible(self, edit place: Place, room: Int) -> Text? {
   while not @is_end(place) {
     invariant @has(place) and skips_blanks(first, @unread(place))
 
-    spec before = @unread(place)
     if place.at == place.paragraph_end {
       place = @paragraph_from(place.at + "\n".size, place.style)
       continue
@@ -161,7 +161,6 @@ fn Script.next_visible(self, edit place: Place, room: Int) -> Text? {
 
     piece = first_piece(@text[place.at..place.paragraph_end], room, @label, edit place.style)
     place.at += piece.body.size
-    prove before == reading.plain(piece.body) + @unread(place)
     if piece.is_visible() { return piece.opening + piece.body }
     proof skipping_more(first, reading.plain(piece.body), @unread(place))
   }

@@ -40,6 +40,8 @@ pub proof fn colors_are_hidden(codes: [u8], text: [u8]) {
     color_is_hidden(codes, text)
   } else {
     end = if codes.first() == 0x04 { 14 } else { 6 }
+
+    // The second code is followed by the text.
     color_is_hidden(codes[end..], text)
 
     // The first code is followed by the second, and so not by a comma.
@@ -103,6 +105,8 @@ proof fn marking_is_swapping(text: [u8]) {
 
   if text.last() is some(last) {
     marking_is_swapping(text[..text.size - 1])
+
+    // The last byte can be swapped apart from those before it.
     front = swapped(text[..text.size - 1], 0x00, "\u{fffd}")
     back = swapped([last], 0x00, "\u{fffd}")
     swapping_two_parts(
@@ -125,5 +129,7 @@ pub proof fn marking_is_replacing(text: [u8]) {
   // Each of the three replacements is one swap.
   replacing_is_swapping(text, 0x00, "\u{fffd}")
   replacing_is_swapping(text.replace([0x00], "\u{fffd}"), 0x01, "\u{fffd}")
+
+  // The last is made in the result of the other two.
   replacing_is_swapping(text.replace([0x00], "\u{fffd}").replace([0x01], "\u{fffd}"), '\r', "\n")
 }
